@@ -1,0 +1,47 @@
+// The limits on stretching, and which pairs of samples they leave open.
+
+// The search keeps a count of samples in 32 bits for each pair that it tries.
+pub const max_samples = 0x7fff_ffff
+
+pub type Length = Int where 1 <= it <= max_samples
+pub type Positive = Int where it >= 1
+
+// A limit that's none isn't applied.
+pub data Limits {
+  // The most samples of the other series that any one sample may be paired with.
+  max_stretch: Positive? = none,
+
+  // How far the pairing may run ahead of or behind an even stretch of one series over the other, in
+  // samples of the longer one. For series of equal length, it's the largest gap between two paired
+  // positions, which is known as a Sakoe-Chiba band.
+  max_drift: Size? = none,
+}
+
+// The positions from start up to end, which is left out.
+pub data Span { start: Size, end: Size } where start <= end
+
+pub fn Span.size(self) -> Size { @end - @start }
+
+// Every pair of samples, with a row for each sample of the first series and a column for each of
+// the second.
+pub data Grid { rows: Length, columns: Length, limits: Limits }
+
+// Whether any pairing fits the limits. The drift doesn't matter, since an even stretch has none.
+pub fn Grid.has_pairing(self) -> Bool {
+  most = @limits.max_stretch else return true
+  @rows.ceil_div(@columns) <= most and @columns.ceil_div(@rows) <= most
+}
+
+// The columns of a row that are within the limit on drift.
+pub fn Grid.band(self, row: Size) -> Span {
+  require row < @rows
+
+  drift = @limits.max_drift else return Span { start: 0, end: @columns }
+
+  // To stay in whole numbers, time is counted so that each series lasts rows * columns. No pair
+  // drifts by more than that.
+  slack = min(drift, max(@rows, @columns)) * min(@rows, @columns)
+  earliest = row * @columns - slack
+  latest = (row + 1) * @columns + slack
+  Span { start: max(earliest, 0) / @rows, end: min(latest.ceil_div(@rows), @columns) }
+}
