@@ -1,0 +1,79 @@
+// Compares the package with a model that lists every pairing, corners and all, and shares none of
+// its code.
+import random
+import timewarp { Limits, Pair }
+
+fn all_pairings(rows: Int, columns: Int) -> List<List<Pair>> {
+  if rows == 0 and columns == 0 { return [[]] }
+  if rows == 0 or columns == 0 { return [] }
+
+  last = Pair { first: rows - 1, second: columns - 1 }
+  if rows == 1 and columns == 1 { return [[last]] }
+  earlier = all_pairings(rows - 1, columns - 1)
+    + all_pairings(rows - 1, columns)
+    + all_pairings(rows, columns - 1)
+  earlier.map(pairs => pairs + [last])
+}
+
+// Each sample takes up an equal share of its series' time. The drift is the time between two
+// samples' shares, and has to be under the limit.
+fn is_near(pair: Pair, rows: Int, columns: Int, max_drift: Int) -> Bool {
+  gap = max(
+    pair.first * columns - (pair.second + 1) * rows,
+    pair.second * rows - (pair.first + 1) * columns,
+  )
+
+  gap * max(rows, columns) < max_drift * rows * columns
+}
+
+fn obeys(pairs: [Pair], rows: Int, columns: Int, limits: Limits) -> Bool {
+  for pair in pairs {
+    if limits.max_drift is some(most) and not is_near(pair, rows, columns, most) { return false }
+    if limits.max_stretch is some(most) {
+      if pairs.count(other => other.first == pair.first) > most { return false }
+      if pairs.count(other => other.second == pair.second) > most { return false }
+    }
+  }
+
+  true
+}
+
+fn total(pairs: [Pair], distances: [List<F64>]) -> F64 {
+  var sum = 0.0
+  for pair in pairs { sum += distances[pair.first][pair.second] }
+  sum
+}
+
+// Few values make for many ties. The tenths round, and 1e16 swallows what's added to it.
+const choices = [0.0, 0.0, 0.1, 0.2, 0.3, 1.0, 1.0, 2.0, 7.0, 1e16, F64.infinity()]
+
+test "align finds the cheapest of all the pairings that fit, or says why it can't" {
+  rows = each(0..=6)
+  columns = each(0..=6)
+  pairings = all_pairings(rows, columns)
+  first = List.filled_by(rows, i => i)
+  second = List.filled_by(columns, j => j)
+  stretches: List<timewarp.Positive?> = [none, 1, 2, 3, 4]
+  drifts: List<Size?> = [none, 0, 1, 2]
+  var rng = random.new(1)
+  for max_stretch in stretches {
+    for max_drift in drifts {
+      limits = Limits { max_stretch, max_drift }
+      allowed = pairings.filter(pairs => obeys(pairs, rows, columns, limits))
+      for _ in 0..12 {
+        distances = first.map(_ => second.map(_ => choices[rng.below(choices.size)]))
+        lowest = allowed.map(pairs => total(pairs, distances)).min()
+        alignment = timewarp.align(first, second, (i, j) => distances[i][j], limits) catch e {
+          expect e == if lowest is none { :no_pairing } else { :infinite_total }
+          expect lowest is none or lowest == F64.infinity()
+          continue
+        }
+
+        expect allowed.has(alignment.pairs)
+        expect alignment.total == lowest and alignment.total.is_finite()
+        expect alignment.total == total(alignment.pairs, distances)
+        expect alignment.distances == alignment.pairs.map(at => distances[at.first][at.second])
+      }
+    }
+  }
+}
