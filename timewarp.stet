@@ -3,6 +3,8 @@
 
 pub module
 
+part markers
+
 import ./limits { Grid, Length }
 import ./search
 

@@ -1,0 +1,29 @@
+// Carries markers from one series to the other.
+
+part of timewarp
+
+// A marker isn't the position of a sample in the series that it was to be carried from.
+pub data NoSuchSample { marker: Int }
+
+NoSuchSample is Shown {
+  fn text(self) -> Text { "there's no sample at position {@marker}" }
+}
+
+// Carries positions in the first series to the second. They needn't be sorted, and the answers are
+// listed as the markers were. A sample that has several partners is carried to the middle one.
+pub fn Alignment.carry_to_second(self, markers: [Int]) -> List<Int> fails NoSuchSample {
+  markers.map(marker => @pairs[middle_pair(@pairs, marker, pair => pair.first)].second)
+}
+
+// The same, from the second series to the first.
+pub fn Alignment.carry_to_first(self, markers: [Int]) -> List<Int> fails NoSuchSample {
+  markers.map(marker => @pairs[middle_pair(@pairs, marker, pair => pair.second)].first)
+}
+
+// Finds the middle one of the pairs that have this position, or the earlier of the middle two.
+fn middle_pair(pairs: [Pair], marker: Int, position: fn(Pair) -> Int) -> Size fails NoSuchSample {
+  start = pairs.partition_point(pair => position(pair) < marker)
+  end = pairs.partition_point(pair => position(pair) <= marker)
+  if start == end { fail NoSuchSample { marker } }
+  (start + end - 1) / 2
+}
