@@ -3,7 +3,7 @@
 
 pub module
 
-part markers
+part markers, stretches
 
 import ./limits { Grid, Length }
 import ./search

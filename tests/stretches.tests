@@ -1,0 +1,130 @@
+import random
+import timewarp { Alignment, Limits, PaceChange, Span, Stretch, absolute_difference, align }
+
+// Counts up from 0, and holds each number for as many samples as it's told.
+fn ramp(holds: [Size]) -> List<F64> {
+  var samples = List<F64>()
+  for value, hold in holds { samples.grow_by(hold, F64(value)) }
+  samples
+}
+
+fn steady(count: Size, hold: Size = 1) -> List<Size> { List.filled(count, hold) }
+
+fn report(first: [F64], second: [F64], change: PaceChange = PaceChange {}) -> Text {
+  align(first, second, absolute_difference)
+    .stretches(0.25, change)
+    .map(it => "{it.verdict} {it.first.start}..{it.first.end} {it.second.start}..{it.second.end}")
+    .join(", ")
+}
+
+test "equal series are alike throughout, and empty ones have no stretches" {
+  expect report(ramp(steady(9)), ramp(steady(9))) == "alike 0..9 0..9"
+  expect report([], []) == ""
+}
+
+test "a stretch at half speed is slower, and faster the other way around" {
+  even = ramp(steady(30))
+  dragging = ramp(steady(10) + steady(10, 2) + steady(10))
+  expect report(even, dragging) == "alike 0..10 0..10, slower 10..20 10..30, alike 20..30 30..40"
+  expect report(dragging, even) == "alike 0..10 0..10, faster 10..30 10..20, alike 30..40 20..30"
+  expect align(even, dragging, absolute_difference).stretches(0.0)[1].speed() == 0.5
+}
+
+test "a mild change is one stretch, if it reaches the ratio" {
+  even = ramp(steady(60))
+  dragging = ramp(List.filled_by(60, i => if i % 3 == 2 { 2 } else { 1 }))
+  expect report(even, dragging) == "alike 0..2 0..2, slower 2..60 2..80"
+  expect report(even, dragging, PaceChange { min_ratio: 1.5 }) == "alike 0..60 0..80"
+}
+
+test "a pause counts once it reaches the shift" {
+  expect report(ramp([1, 1, 1]), ramp([1, 5, 1])) == "alike 0..3 0..7"
+  expect report(ramp([1, 1, 1]), ramp([1, 6, 1]))
+    == "alike 0..1 0..1, slower 1..2 1..7, alike 2..3 7..8"
+}
+
+test "two pauses that are far apart are two stretches" {
+  expect report(ramp(steady(32)), ramp([50] + steady(30) + [50]))
+    == "slower 0..1 0..50, alike 1..31 50..80, slower 31..32 80..130"
+}
+
+test "a hurry doesn't cancel the delay before it" {
+  expect report(ramp(steady(6) + steady(6, 2)), ramp(steady(6, 2) + steady(6)))
+    == "slower 0..6 0..12, faster 6..18 12..18"
+}
+
+test "values differ only beyond the tolerance" {
+  expect report([0.0, 1.0, 2.0, 3.0, 4.0], [0.25, 1.0, 2.3, 3.3, 4.0])
+    == "alike 0..2 0..2, different 2..4 2..4, alike 4..5 4..5"
+}
+
+test "a difference in value interrupts a change of pace" {
+  var dragging = ramp(steady(13, 2))
+  dragging[12] += 0.4
+  expect report(ramp(steady(13)), dragging)
+    == "slower 0..6 0..12, different 6..7 12..14, slower 7..13 14..26"
+}
+
+fn covers(spans: [Span], size: Size) -> Bool {
+  var next = 0
+  for span in spans {
+    if span.start != next or span.size() == 0 { return false }
+    next = span.end
+  }
+
+  next == size
+}
+
+fn is_change(longer: Int, shorter: Int, change: PaceChange) -> Bool {
+  longer - shorter >= change.min_shift and F64(longer) >= change.min_ratio * F64(shorter)
+}
+
+fn expect_truthful(stretch: Stretch, alignment: Alignment, change: PaceChange) {
+  var distances = List<F64>(), partners = Map<Int, Int>(), partners_back = Map<Int, Int>()
+  for at, pair in alignment.pairs {
+    is_inside = stretch.first.start <= pair.first < stretch.first.end
+    expect is_inside == (stretch.second.start <= pair.second < stretch.second.end)
+    if not is_inside { continue }
+    distances.push(alignment.distances[at])
+    partners.increment(pair.first)
+    partners_back.increment(pair.second)
+  }
+
+  expect stretch.max_distance == distances.max()
+  expect (stretch.verdict == :different) == (stretch.max_distance > 0.25)
+  if stretch.verdict == :different { return }
+
+  // A change of pace is real, and no pause that's long enough by itself goes unreported.
+  if stretch.verdict == :slower {
+    expect is_change(stretch.second.size(), stretch.first.size(), change)
+  } else {
+    expect not partners.any((_, count) => is_change(count, 1, change))
+  }
+
+  if stretch.verdict == :faster {
+    expect is_change(stretch.first.size(), stretch.second.size(), change)
+  } else {
+    expect not partners_back.any((_, count) => is_change(count, 1, change))
+  }
+}
+
+fn uneven_ramp(edit rng: random.Rng) -> List<F64> {
+  holds: List<Size> = List.filled_by(30, _ => if rng.below(3) == 0 { 1 + rng.below(7) } else { 1 })
+  ramp(holds).map(value => value + if rng.below(25) == 0 { 0.4 } else { 0.1 * rng.float() })
+}
+
+test "stretches cover both series, and each verdict is true" (seed: u32) {
+  var rng = random.new(seed)
+  first = uneven_ramp(edit rng)
+  second = uneven_ramp(edit rng)
+  change = PaceChange { min_ratio: 1.01 + 2.0 * rng.float(), min_shift: 1 + rng.below(6) }
+  alignment = align(first, second, absolute_difference, Limits { max_stretch: 7 })
+  stretches = alignment.stretches(0.25, change)
+
+  expect covers(stretches.map(stretch => stretch.first), first.size)
+  expect covers(stretches.map(stretch => stretch.second), second.size)
+  for at, stretch in stretches {
+    expect at == 0 or stretches[at - 1].verdict != stretch.verdict
+    expect_truthful(stretch, alignment, change)
+  }
+}
