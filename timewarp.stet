@@ -3,7 +3,7 @@
 
 pub module
 
-part markers, stretches
+part markers, stretches, average
 
 import ./limits { Grid, Length }
 import ./search
