@@ -17,6 +17,20 @@ pub data Limits {
   max_drift: Size? = none,
 }
 
+pub spec fn Limits.allows_stretch(self, partners: Int) -> Bool {
+  most = @max_stretch else return true
+  partners <= most
+}
+
+// If each series lasts rows * columns, then a sample of the first lasts `columns`, and one of the
+// second lasts `rows`. Each of the two samples has to start before the other ends, give or take the
+// drift.
+pub spec fn Limits.allows_drift(self, rows: Int, columns: Int, row: Int, column: Int) -> Bool {
+  drift = @max_drift else return true
+  slack = drift * min(rows, columns)
+  row * columns < (column + 1) * rows + slack and column * rows < (row + 1) * columns + slack
+}
+
 // The positions from start up to end, which is left out.
 pub data Span { start: Size, end: Size } where start <= end
 
@@ -25,6 +39,11 @@ pub fn Span.size(self) -> Size { @end - @start }
 // Every pair of samples, with a row for each sample of the first series and a column for each of
 // the second.
 pub data Grid { rows: Length, columns: Length, limits: Limits }
+
+// Whether a cell is in the grid, and within the limit on drift.
+pub spec fn Grid.is_open(self, row: Int, column: Int) -> Bool {
+  0 <= row < @rows and 0 <= column < @columns and @limits.allows_drift(@rows, @columns, row, column)
+}
 
 // Whether any pairing fits the limits. The drift doesn't matter, since an even stretch has none.
 pub fn Grid.has_pairing(self) -> Bool {
@@ -35,6 +54,10 @@ pub fn Grid.has_pairing(self) -> Bool {
 // The columns of a row that are within the limit on drift.
 pub fn Grid.band(self, row: Size) -> Span {
   require row < @rows
+  claim result.end <= @columns
+  claim every column: Int {
+    @is_open(row, column) == (result.start <= column < result.end)
+  }
 
   drift = @limits.max_drift else return Span { start: 0, end: @columns }
 

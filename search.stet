@@ -6,9 +6,8 @@
 // since dropping the corner's pair breaks no limit and adds no cost.
 
 import ./limits { Grid, Positive }
-
-// A position in the first series, and one in the second.
-pub data Pair { first: Size, second: Size }
+import ./pairing { Pair }
+import ./proofs/routes
 
 pub type AlignError =
   // No pairing fits the limits.

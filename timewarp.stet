@@ -6,12 +6,13 @@ pub module
 part markers, stretches, average
 
 import ./limits { Grid, Length }
+import ./pairing
 import ./search
 
 pub type Limits = limits.Limits
 pub type Positive = limits.Positive
 pub type Span = limits.Span
-pub type Pair = search.Pair
+pub type Pair = pairing.Pair
 pub type AlignError = search.AlignError
 
 // The cheapest pairing of two series.

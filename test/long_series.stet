@@ -1,7 +1,7 @@
 // Runs each part of the package on long recordings, whose right answers are known.
 import timewarp { Limits, absolute_difference, arithmetic_mean }
 
-type Wrong { what: Text }
+data Wrong { what: Text }
 
 fn ensure(holds: Bool, what: Str) {
   if not holds { fail Wrong { what } }

@@ -1,0 +1,47 @@
+// What a pairing is, when it fits the limits, and what it costs. The package's claims are written
+// in these terms. Only Pair is compiled.
+
+import ./limits { Limits }
+
+// A position in the first series, and one in the second.
+pub data Pair { first: Size, second: Size }
+
+// Moves on by one sample, in one series or in both.
+pub spec fn is_step(from: Pair, to: Pair) -> Bool {
+  0 <= to.first - from.first <= 1 and 0 <= to.second - from.second <= 1 and from != to
+}
+
+// Goes step by step from the first samples of two series, with these lengths, to their last.
+pub spec fn is_pairing(pairs: [Pair], rows: Int, columns: Int) -> Bool {
+  last = pairs.last() else return rows == 0 and columns == 0
+  pairs[0] == Pair { first: 0, second: 0 }
+    and last.first == rows - 1
+    and last.second == columns - 1
+    and every at in 1..pairs.size { is_step(pairs[at - 1], pairs[at]) }
+}
+
+// How many samples one sample of the first series is paired with.
+pub spec fn in_row(pairs: [Pair], row: Int) -> Int { pairs.count(pair => pair.first == row) }
+
+// The same, for a sample of the second.
+pub spec fn in_column(pairs: [Pair], column: Int) -> Int {
+  pairs.count(pair => pair.second == column)
+}
+
+pub spec fn obeys(pairs: [Pair], rows: Int, columns: Int, limits: Limits) -> Bool {
+  every pair in pairs {
+    limits.allows_drift(rows, columns, pair.first, pair.second)
+      and limits.allows_stretch(in_row(pairs, pair.first))
+      and limits.allows_stretch(in_column(pairs, pair.second))
+  }
+}
+
+pub spec fn fits(pairs: [Pair], rows: Int, columns: Int, limits: Limits) -> Bool {
+  is_pairing(pairs, rows, columns) and obeys(pairs, rows, columns, limits)
+}
+
+// The sum of the pairs' distances, added up from the first in floating point.
+pub spec fn total_distance(pairs: [Pair], distance: pure fn(Int, Int) -> F64) -> F64 {
+  last = pairs.last() else return 0.0
+  total_distance(pairs[..pairs.size - 1], distance) + distance(last.first, last.second)
+}
