@@ -5,9 +5,11 @@
 // that turn a corner, with one series lingering straight after the other. None of those is needed,
 // since dropping the corner's pair breaks no limit and adds no cost.
 
+part proofs/search
+
 import ./limits { Grid, Positive }
-import ./pairing { Pair }
-import ./proofs/routes
+import ./pairing { Pair, fits, total_distance }
+import ./proofs/routes { best, has_valid_distances }
 
 pub type AlignError =
   // No pairing fits the limits.
@@ -52,6 +54,16 @@ fn Way.advanced(self, before: F64, distance: F64) -> Way {
 data Lane { cheapest: Way = no_way, shorter: List<Way> = [] }
 
 fn Lane.advance(edit self, max_stretch: Positive?, before: F64, distance: F64) {
+  proved require @shorter.size < (max_stretch else 1)
+  claim @shorter.size < (max_stretch else 1)
+  claim if max_stretch is some(most) {
+    every n in 0..most {
+      follows(@within(n + 1), (old self).within(n), before, distance)
+    }
+  } else {
+    follows(@cheapest, old @cheapest, before, distance)
+  }
+
   most = max_stretch else {
     @cheapest = @cheapest.advanced(before, distance)
     return
@@ -59,7 +71,11 @@ fn Lane.advance(edit self, max_stretch: Positive?, before: F64, distance: F64) {
 
   if @shorter.size < most - 1 { @shorter.push(@cheapest) }
   var way = no_way.advanced(before, distance)
-  for edit slot in @shorter {
+  spec earlier = self
+  for at, edit slot in @shorter {
+    invariant follows(way, earlier.within(at), before, distance)
+    invariant every n in 0..at { follows(@shorter[n], earlier.within(n), before, distance) }
+
     longer = slot.advanced(before, distance)
     slot = way
     way = longer
@@ -82,18 +98,37 @@ data Blocks { start: Size, lengths: List<i32> }
 // Returns the pairs in order, and their total distance. The grid has to have a pairing.
 pub fn cheapest_pairing(grid: Grid, distance: pure fn(Int, Int) -> F64) -> (List<Pair>, F64)
     fails AlignError {
+  claim if succeeds { fits(result.0, grid.rows, grid.columns, grid.limits) }
+  claim if succeeds { identical(result.1, total_distance(result.0, distance)) }
+  claim if succeeds {
+    result.1 < F64.infinity() and costs_at_least(grid, distance, result.1)
+  }
+
+  claim if fails :infinite_total { costs_at_least(grid, distance, F64.infinity()) }
+  claim if fails :bad_distance(pair) { is_bad(grid, distance, pair) }
+  claim not (fails :no_pairing) and not (fails :too_long)
+
   // Every pairing starts from a free cell, which is diagonally before the first.
   var above = Totals { start: -1, costs: [0.0] }
   var columns = List.filled(grid.columns, Lane {}), rows = List<Blocks>()
   for row in 0..grid.rows {
+    invariant has_searched(grid, distance, row - 1, above, columns)
+    invariant has_valid_distances(grid, distance, row)
+    invariant rows.size == row
+    invariant every at in 0..row { has_blocks(grid, distance, at, rows[at]) }
+
     (totals, blocks) = search_row(grid, distance, row, above, edit columns)
     above = totals
     rows.push(blocks)
   }
 
   total = above.at(grid.columns - 1)
+  prove identical(total, best(grid, distance, grid.rows - 1, grid.columns - 1).cost)
+  proof best_is_cheapest(grid, distance)
   if total == F64.infinity() { fail :infinite_total }
-  (trace_back(grid, rows), total)
+
+  proof best_is_sound(grid, distance, grid.rows - 1, grid.columns - 1)
+  (trace_back(grid, distance, rows), total)
 }
 
 fn search_row(
@@ -103,15 +138,51 @@ fn search_row(
   above: Totals,
   edit columns: [Lane],
 ) -> (Totals, Blocks) fails AlignError {
+  proved require row < grid.rows and has_searched(grid, distance, row - 1, above, columns)
+  claim if succeeds { has_searched(grid, distance, row, result.0, columns) }
+  claim if succeeds { has_blocks(grid, distance, row, result.1) }
+  claim if succeeds {
+    every column in 0..grid.columns {
+      if grid.is_open(row, column) { distance(row, column) >= 0.0 }
+    }
+  }
+
+  claim if fails { fails :bad_distance(pair) and is_bad(grid, distance, pair) }
+
   band = grid.band(row)
 
   // The band only moves right, so the columns that it has left can give their memory back.
-  for column in max(above.start, 0)..band.start { columns[column] = Lane {} }
+  for column in max(above.start, 0)..band.start {
+    invariant columns.size == grid.columns
+    invariant every at in 0..column { is_lane(columns[at], grid, distance, row, at, true) }
+    invariant every at in column..columns.size {
+      is_lane(columns[at], grid, distance, row - 1, at, true)
+    }
+
+    columns[column] = Lane {}
+  }
 
   var across = Lane {}, costs = List<F64>(), lengths = List<i32>()
   costs.reserve(band.size())
   lengths.reserve(band.size())
   for column in band.start..band.end {
+    invariant columns.size == grid.columns
+    invariant every at in 0..column { is_lane(columns[at], grid, distance, row, at, true) }
+    invariant every at in column..columns.size {
+      is_lane(columns[at], grid, distance, row - 1, at, true)
+    }
+
+    invariant is_lane(across, grid, distance, row, column - 1, false)
+    invariant costs.size == column - band.start and lengths.size == costs.size
+    invariant every at in band.start..column { distance(row, at) >= 0.0 }
+    invariant every at in band.start..column {
+      identical(costs[at - band.start], best(grid, distance, row, at).cost)
+    }
+
+    invariant every at in band.start..column {
+      lengths[at - band.start] == last_block(grid, distance, row, at)
+    }
+
     apart = distance(row, column)
     if not (apart >= 0.0) { fail :bad_distance(Pair { first: row, second: column }) }
 
@@ -128,24 +199,46 @@ fn search_row(
   (Totals { start: band.start, costs }, Blocks { start: band.start, lengths })
 }
 
-// Follows the blocks back from the last cell, and then lists their pairs from the first.
-fn trace_back(grid: Grid, rows: [Blocks]) -> List<Pair> {
-  var ends = List<Pair>(), row = grid.rows - 1, column = grid.columns - 1
+// Follows the blocks back from the last cell, and returns their pairs from the first. Only the
+// proof uses `distance`.
+fn trace_back(grid: Grid, distance: pure fn(Int, Int) -> F64, rows: [Blocks]) -> List<Pair> {
+  spec goal = best(grid, distance, grid.rows - 1, grid.columns - 1)
+  proved require goal.cost < F64.infinity() and rows.size == grid.rows
+  proved require every at in 0..rows.size { has_blocks(grid, distance, at, rows[at]) }
+  claim result == goal.pairs
+
+  var pairs = List<Pair>(), row = grid.rows - 1, column = grid.columns - 1
   while row >= 0 {
-    ends.push(Pair { first: row, second: column })
+    invariant best(grid, distance, row, column).cost < F64.infinity()
+    invariant has_traced(goal.pairs, best(grid, distance, row, column).pairs, 0, pairs)
+    decreases row + 1
+
+    prove grid.is_open(row, column)
+    proof ends_in_block(
+      grid,
+      distance,
+      row,
+      column,
+      routes.ends_down(grid, distance, row, column),
+      routes.allowance(grid),
+    )
     length = Int(rows[row].lengths[column - rows[row].start])
+    for back in 0..length.abs() {
+      invariant has_traced(goal.pairs, best(grid, distance, row, column).pairs, back, pairs)
+
+      pairs.push(
+        if length < 0 {
+          Pair { first: row - back, second: column }
+        } else {
+          Pair { first: row, second: column - back }
+        }
+      )
+    }
+
     row -= max(-length, 1)
     column -= max(length, 1)
   }
 
-  var pairs = List<Pair>(), start = Pair { first: 0, second: 0 }
-  for end in reverse ends {
-    for first in start.first..=end.first {
-      for second in start.second..=end.second { pairs.push(Pair { first, second }) }
-    }
-
-    start = Pair { first: end.first + 1, second: end.second + 1 }
-  }
-
+  pairs.reverse()
   pairs
 }

@@ -6,7 +6,7 @@ pub module
 part markers, stretches, average
 
 import ./limits { Grid, Length }
-import ./pairing
+import ./pairing { fits, total_distance }
 import ./search
 
 pub type Limits = limits.Limits
@@ -36,6 +36,47 @@ pub fn align<A, B>(
   distance: pure fn(A, B) -> F64,
   limits: Limits = Limits {},
 ) -> Alignment fails AlignError {
+  claim if succeeds { fits(result.pairs, first.size, second.size, limits) }
+  claim if succeeds {
+    identical(
+      result.total,
+      total_distance(result.pairs, (i, j) => apart(first, second, distance, i, j)),
+    )
+  }
+
+  claim if succeeds {
+    every other: List<Pair> {
+      if fits(other, first.size, second.size, limits) {
+        result.total <= total_distance(other, (i, j) => apart(first, second, distance, i, j))
+      }
+    }
+  }
+
+  claim if succeeds {
+    result.distances.size == result.pairs.size and every at, pair in result.pairs {
+      pair.first < first.size
+        and pair.second < second.size
+        and identical(result.distances[at], distance(first[pair.first], second[pair.second]))
+    }
+  }
+
+  // It only gives up for the reason that it names.
+  claim if fails :infinite_total {
+    every other: List<Pair> {
+      if fits(other, first.size, second.size, limits) {
+        total_distance(other, (i, j) => apart(first, second, distance, i, j)) == F64.infinity()
+      }
+    }
+  }
+
+  claim if fails :bad_distance(pair) {
+    pair.first < first.size
+      and pair.second < second.size
+      and not (distance(first[pair.first], second[pair.second]) >= 0.0)
+  }
+
+  claim if fails :too_long { max(first.size, second.size) >= 1 << 31 }
+
   if first.is_empty() and second.is_empty() {
     return Alignment { pairs: [], distances: [], total: 0.0 }
   }
@@ -46,9 +87,23 @@ pub fn align<A, B>(
   grid = Grid { rows, columns, limits }
   if not grid.has_pairing() { fail :no_pairing }
 
-  (pairs, total) = search.cheapest_pairing(grid, (i, j) => distance(first[i], second[j]))
+  (pairs, total) = search.cheapest_pairing(grid, (i, j) => apart(first, second, distance, i, j))
   distances = pairs.map(pair => distance(first[pair.first], second[pair.second]))
   Alignment { pairs, distances, total }
+}
+
+// The distance between the samples at two positions. The search never asks about a position that's
+// outside its series, but the claims need an answer for those, and this one would be refused.
+fn apart<A, B>(first: [A], second: [B], distance: pure fn(A, B) -> F64, i: Int, j: Int) -> F64 {
+  claim if 0 <= i < first.size and 0 <= j < second.size {
+    identical(result, distance(first[i], second[j]))
+  }
+
+  if 0 <= i < first.size and 0 <= j < second.size {
+    distance(first[i], second[j])
+  } else {
+    F64.nan()
+  }
 }
 
 // The two usual distances between numbers.
