@@ -7,6 +7,7 @@ part markers, stretches, average
 
 import ./limits { Grid, Length }
 import ./pairing { fits, total_distance }
+import ./proofs/lengths
 import ./search
 
 pub type Limits = limits.Limits
@@ -61,6 +62,11 @@ pub fn align<A, B>(
   }
 
   // It only gives up for the reason that it names.
+  claim if not (fails :too_long) {
+    (fails :no_pairing)
+      == not any pairs: List<Pair> { fits(pairs, first.size, second.size, limits) }
+  }
+
   claim if fails :infinite_total {
     every other: List<Pair> {
       if fits(other, first.size, second.size, limits) {
@@ -85,6 +91,7 @@ pub fn align<A, B>(
   rows = Length.of(first.size) else fail :too_long
   columns = Length.of(second.size) else fail :too_long
   grid = Grid { rows, columns, limits }
+  proof lengths.has_pairing_is_exact(grid)
   if not grid.has_pairing() { fail :no_pairing }
 
   (pairs, total) = search.cheapest_pairing(grid, (i, j) => apart(first, second, distance, i, j))

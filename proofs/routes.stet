@@ -95,7 +95,7 @@ pub proof fn stays_inside(pairs: [Pair], rows: Int, columns: Int) {
   }
 }
 
-proof fn counts_grow(pairs: [Pair], next: Pair) {
+pub proof fn counts_grow(pairs: [Pair], next: Pair) {
   claim every row: Int {
     in_row(pairs + [next], row) == in_row(pairs, row) + Int(next.first == row)
   }
@@ -105,7 +105,7 @@ proof fn counts_grow(pairs: [Pair], next: Pair) {
   }
 }
 
-proof fn can_extend(pairs: [Pair], grid: Grid, row: Int, column: Int, next: Pair) {
+pub proof fn can_extend(pairs: [Pair], grid: Grid, row: Int, column: Int, next: Pair) {
   require reaches(pairs, grid, row, column), grid.is_open(next.first, next.second)
   require 0 <= next.first - row <= 1, 0 <= next.second - column <= 1
   require next.first != row or next.second != column
@@ -173,7 +173,7 @@ pub spec fn has_valid_distances(grid: Grid, distance: pure fn(Int, Int) -> F64, 
   }
 }
 
-proof fn can_shorten(pairs: [Pair], grid: Grid, row: Int, column: Int) {
+pub proof fn can_shorten(pairs: [Pair], grid: Grid, row: Int, column: Int) {
   require reaches(pairs, grid, row, column), pairs.size > 1
   claim reaches(
     pairs[..pairs.size - 1],
