@@ -12,12 +12,36 @@ NoSuchSample is Shown {
 // Carries positions in the first series to the second. They needn't be sorted, and the answers are
 // listed as the markers were. A sample that has several partners is carried to the middle one.
 pub fn Alignment.carry_to_second(self, markers: [Int]) -> List<Int> fails NoSuchSample {
+  claim succeeds == markers.all(marker => @pairs.any(pair => pair.first == marker))
+  claim if succeeds { keeps_order(markers, result) }
+  claim if succeeds {
+    every at, marker in markers {
+      @pairs.any(pair => pair.first == marker and pair.second == result[at])
+    }
+  }
+
   markers.map(marker => @pairs[middle_pair(@pairs, marker, pair => pair.first)].second)
 }
 
 // The same, from the second series to the first.
 pub fn Alignment.carry_to_first(self, markers: [Int]) -> List<Int> fails NoSuchSample {
+  claim succeeds == markers.all(marker => @pairs.any(pair => pair.second == marker))
+  claim if succeeds { keeps_order(markers, result) }
+  claim if succeeds {
+    every at, marker in markers {
+      @pairs.any(pair => pair.second == marker and pair.first == result[at])
+    }
+  }
+
   markers.map(marker => @pairs[middle_pair(@pairs, marker, pair => pair.second)].first)
+}
+
+spec fn keeps_order(markers: [Int], carried: [Int]) -> Bool {
+  carried.size == markers.size and every a in 0..markers.size {
+    every b in 0..markers.size {
+      if markers[a] <= markers[b] { carried[a] <= carried[b] }
+    }
+  }
 }
 
 // Finds the middle one of the pairs that have this position, or the earlier of the middle two.

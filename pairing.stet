@@ -20,6 +20,29 @@ pub spec fn is_pairing(pairs: [Pair], rows: Int, columns: Int) -> Bool {
     and every at in 1..pairs.size { is_step(pairs[at - 1], pairs[at]) }
 }
 
+pub spec fn never_goes_back(pairs: [Pair]) -> Bool {
+  every later in 0..pairs.size {
+    every earlier in 0..later {
+      pairs[earlier].first <= pairs[later].first and pairs[earlier].second <= pairs[later].second
+    }
+  }
+}
+
+// A pairing never goes backward, and leaves no sample out.
+pub proof fn steps_go_forward(pairs: [Pair], rows: Int, columns: Int) {
+  require is_pairing(pairs, rows, columns)
+  claim never_goes_back(pairs)
+  claim every row in 0..rows { pairs.any(pair => pair.first == row) }
+  claim every column in 0..columns { pairs.any(pair => pair.second == column) }
+  decreases pairs.size
+
+  if pairs.size > 1 {
+    previous = pairs[pairs.size - 2]
+    prove is_step(previous, pairs[pairs.size - 1])
+    steps_go_forward(pairs[..pairs.size - 1], previous.first + 1, previous.second + 1)
+  }
+}
+
 // How many samples one sample of the first series is paired with.
 pub spec fn in_row(pairs: [Pair], row: Int) -> Int { pairs.count(pair => pair.first == row) }
 

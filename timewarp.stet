@@ -28,6 +28,7 @@ pub type Alignment {
   // The sum of those distances.
   pub readonly total: F64,
 }
+  claim pairing.never_goes_back(@pairs)
 
 // Finds the pairing that has the lowest total distance within the limits. A distance is 0 or more,
 // and an infinite one keeps those two samples from being paired.
@@ -95,6 +96,7 @@ pub fn align<A, B>(
   if not grid.has_pairing() { fail :no_pairing }
 
   (pairs, total) = search.cheapest_pairing(grid, (i, j) => apart(first, second, distance, i, j))
+  proof pairing.steps_go_forward(pairs, rows, columns)
   distances = pairs.map(pair => distance(first[pair.first], second[pair.second]))
   Alignment { pairs, distances, total }
 }
