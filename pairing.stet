@@ -20,6 +20,15 @@ pub spec fn is_pairing(pairs: [Pair], rows: Int, columns: Int) -> Bool {
     and every at in 1..pairs.size { is_step(pairs[at - 1], pairs[at]) }
 }
 
+// The lengths of the two series that a pairing covers.
+pub spec fn rows_of(pairs: [Pair]) -> Int {
+  if pairs.last() is some(last) { last.first + 1 } else { 0 }
+}
+
+pub spec fn columns_of(pairs: [Pair]) -> Int {
+  if pairs.last() is some(last) { last.second + 1 } else { 0 }
+}
+
 pub spec fn never_goes_back(pairs: [Pair]) -> Bool {
   every later in 0..pairs.size {
     every earlier in 0..later {

@@ -38,12 +38,22 @@ pub fn Alignment.stretches(
   tolerance: Tolerance,
   change: PaceChange = PaceChange {},
 ) -> List<Stretch> {
+  claim covers(result, pairing.rows_of(@pairs), pairing.columns_of(@pairs))
+  claim every at, pair in @pairs {
+    if @distances[at] > tolerance { is_flagged(result, pair) }
+  }
+
   blocks = @blocks(tolerance)
   var stretches = List<Stretch>(), next: Size = 0
   while next < blocks.size {
+    invariant next <= blocks.size and stands_for(stretches, blocks, next)
+    decreases blocks.size - next
+
     (verdict, count) = opening_verdict(blocks[next..], change)
-    for block in blocks[next..next + count] {
-      push_or_merge(edit stretches, Stretch { ..block, verdict })
+    for at in next..next + count {
+      invariant stands_for(stretches, blocks, at)
+
+      push_or_merge(edit stretches, Stretch { ..blocks[at], verdict })
     }
 
     next += count
@@ -55,8 +65,20 @@ pub fn Alignment.stretches(
 // Cuts the pairing wherever both series move on, which gives the shortest stretches that share no
 // sample. They're judged by value alone.
 fn Alignment.blocks(self, tolerance: Tolerance) -> List<Stretch> {
+  claim covers(result, pairing.rows_of(@pairs), pairing.columns_of(@pairs))
+  claim every at, pair in @pairs {
+    if @distances[at] > tolerance { is_flagged(result, pair) }
+  }
+
   var blocks = List<Stretch>()
   for at, Pair { first, second } in @pairs {
+    invariant covers(blocks, pairing.rows_of(@pairs[..at]), pairing.columns_of(@pairs[..at]))
+    invariant every done in 0..at {
+      if @distances[done] > tolerance { is_flagged(blocks, @pairs[done]) }
+    }
+
+    prove if at > 0 { pairing.is_step(@pairs[at - 1], @pairs[at]) }
+    spec earlier = blocks
     single = Stretch {
       verdict: if @distances[at] > tolerance { :different } else { :alike },
       first: Span { start: first, end: first + 1 },
@@ -70,6 +92,9 @@ fn Alignment.blocks(self, tolerance: Tolerance) -> List<Stretch> {
     } else {
       blocks.push(single)
     }
+
+    proof stays_flagged(earlier, blocks)
+    prove if @distances[at] > tolerance { flags(blocks[blocks.size - 1], @pairs[at]) }
   }
 
   blocks
@@ -82,12 +107,21 @@ fn Alignment.blocks(self, tolerance: Tolerance) -> List<Stretch> {
 // higher peak gives up once the lead has fallen by min_shift, so that two changes that are far
 // apart aren't reported as one.
 fn opening_verdict(blocks: [Stretch], change: PaceChange) -> (Verdict, Positive) {
+  require not blocks.is_empty()
+  claim result.1 <= blocks.size
+  claim every at in 0..result.1 {
+    (blocks[at].verdict == :different) == (result.0 == :different)
+  }
+
   opening = blocks[0]
   if opening.verdict == :different { return (:different, 1) }
 
   is_slower = opening.second.size() > opening.first.size()
   var peak = 0.0, count = 0, shift = 0
   for at, block in blocks {
+    invariant 0 <= count <= at and (count > 0 or shift == 0)
+    invariant every done in 0..at { blocks[done].verdict != :different }
+
     if block.verdict == :different { break }
 
     in_first = block.first.end - opening.first.start
@@ -103,10 +137,22 @@ fn opening_verdict(blocks: [Stretch], change: PaceChange) -> (Verdict, Positive)
 }
 
 fn push_or_merge(edit stretches: List<Stretch>, next: Stretch) {
+  proved require covers(stretches, next.first.start, next.second.start)
+  proved require next.first.size() > 0 and next.second.size() > 0
+  claim covers(stretches, next.first.end, next.second.end)
+  claim every pair: Pair {
+    if is_flagged(old stretches, pair) or flags(next, pair) { is_flagged(stretches, pair) }
+  }
+
   if edit stretches.last() is some(last) and last.verdict == next.verdict {
     last.absorb(next)
   } else {
     stretches.push(next)
+  }
+
+  proof stays_flagged(old stretches, stretches)
+  prove every pair: Pair {
+    if flags(next, pair) { flags(stretches[stretches.size - 1], pair) }
   }
 }
 
@@ -116,4 +162,58 @@ fn Stretch.absorb(edit self, later: Stretch) {
   @first = Span { start: @first.start, end: later.first.end }
   @second = Span { start: @second.start, end: later.second.end }
   @max_distance = max(@max_distance, later.max_distance)
+}
+
+// The claims above are written in terms of these definitions, which are never compiled.
+
+// Each stretch has samples of both series, and starts where the one before it ended.
+spec fn covers(stretches: [Stretch], rows: Int, columns: Int) -> Bool {
+  last = stretches.last() else return rows == 0 and columns == 0
+  stretches[0].first.start == 0
+    and stretches[0].second.start == 0
+    and last.first.end == rows
+    and last.second.end == columns
+    and (every it in stretches {
+      it.first.start < it.first.end and it.second.start < it.second.end
+    })
+    and every at in 1..stretches.size {
+      stretches[at].first.start == stretches[at - 1].first.end
+        and stretches[at].second.start == stretches[at - 1].second.end
+    }
+}
+
+spec fn flags(stretch: Stretch, pair: Pair) -> Bool {
+  stretch.verdict == :different
+    and stretch.first.start <= pair.first < stretch.first.end
+    and stretch.second.start <= pair.second < stretch.second.end
+}
+
+spec fn is_flagged(stretches: [Stretch], pair: Pair) -> Bool {
+  any at in 0..stretches.size { flags(stretches[at], pair) }
+}
+
+// The stretches cover the first few blocks, and flag all that those do.
+spec fn stands_for(stretches: [Stretch], blocks: [Stretch], count: Int) -> Bool {
+  require 0 <= count <= blocks.size
+
+  if count == 0 { return stretches.is_empty() }
+  covers(stretches, blocks[count - 1].first.end, blocks[count - 1].second.end)
+    and every at in 0..count {
+      every pair: Pair {
+        if flags(blocks[at], pair) { is_flagged(stretches, pair) }
+      }
+    }
+}
+
+proof fn stays_flagged(before: [Stretch], after: [Stretch]) {
+  require before.size <= after.size
+  require every at in 0..before.size {
+    every pair: Pair {
+      if flags(before[at], pair) { flags(after[at], pair) }
+    }
+  }
+
+  claim every pair: Pair {
+    if is_flagged(before, pair) { is_flagged(after, pair) }
+  }
 }

@@ -28,7 +28,9 @@ pub type Alignment {
   // The sum of those distances.
   pub readonly total: F64,
 }
+  claim pairing.is_pairing(@pairs, pairing.rows_of(@pairs), pairing.columns_of(@pairs))
   claim pairing.never_goes_back(@pairs)
+  claim @distances.size == @pairs.size
 
 // Finds the pairing that has the lowest total distance within the limits. A distance is 0 or more,
 // and an infinite one keeps those two samples from being paired.
