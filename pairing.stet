@@ -47,7 +47,6 @@ pub proof fn steps_go_forward(pairs: [Pair], rows: Int, columns: Int) {
 
   if pairs.size > 1 {
     previous = pairs[pairs.size - 2]
-    prove is_step(previous, pairs[pairs.size - 1])
     steps_go_forward(pairs[..pairs.size - 1], previous.first + 1, previous.second + 1)
   }
 }

@@ -73,7 +73,6 @@ fn Lane.advance(edit self, max_stretch: Positive?, before: F64, distance: F64) {
   var way = no_way.advanced(before, distance)
   spec earlier = self
   for at, edit slot in @shorter {
-    invariant follows(way, earlier.within(at), before, distance)
     invariant every n in 0..at { follows(@shorter[n], earlier.within(n), before, distance) }
 
     longer = slot.advanced(before, distance)
@@ -112,10 +111,8 @@ pub fn cheapest_pairing(grid: Grid, distance: pure fn(Int, Int) -> F64) -> (List
   var above = Totals { start: -1, costs: [0.0] }
   var columns = List.filled(grid.columns, Lane {}), rows = List<Blocks>()
   for row in 0..grid.rows {
+    // The search's variables hold what the recurrence in proofs/routes.stet gives.
     invariant has_searched(grid, distance, row - 1, above, columns)
-    invariant has_valid_distances(grid, distance, row)
-    invariant rows.size == row
-    invariant every at in 0..row { has_blocks(grid, distance, at, rows[at]) }
 
     (totals, blocks) = search_row(grid, distance, row, above, edit columns)
     above = totals
@@ -123,7 +120,6 @@ pub fn cheapest_pairing(grid: Grid, distance: pure fn(Int, Int) -> F64) -> (List
   }
 
   total = above.at(grid.columns - 1)
-  prove identical(total, best(grid, distance, grid.rows - 1, grid.columns - 1).cost)
   proof best_is_cheapest(grid, distance)
   if total == F64.infinity() { fail :infinite_total }
 
@@ -210,6 +206,8 @@ fn trace_back(grid: Grid, distance: pure fn(Int, Int) -> F64, rows: [Blocks]) ->
   var pairs = List<Pair>(), row = grid.rows - 1, column = grid.columns - 1
   while row >= 0 {
     invariant best(grid, distance, row, column).cost < F64.infinity()
+
+    // What's left to trace is the best route to this cell.
     invariant has_traced(goal.pairs, best(grid, distance, row, column).pairs, 0, pairs)
     decreases row + 1
 

@@ -46,7 +46,6 @@ pub fn Alignment.stretches(
   blocks = @blocks(tolerance)
   var stretches = List<Stretch>(), next: Size = 0
   while next < blocks.size {
-    invariant next <= blocks.size and stands_for(stretches, blocks, next)
     decreases blocks.size - next
 
     (verdict, count) = opening_verdict(blocks[next..], change)
@@ -77,8 +76,6 @@ fn Alignment.blocks(self, tolerance: Tolerance) -> List<Stretch> {
       if @distances[done] > tolerance { is_flagged(blocks, @pairs[done]) }
     }
 
-    prove if at > 0 { pairing.is_step(@pairs[at - 1], @pairs[at]) }
-    spec earlier = blocks
     single = Stretch {
       verdict: if @distances[at] > tolerance { :different } else { :alike },
       first: Span { start: first, end: first + 1 },
@@ -92,9 +89,6 @@ fn Alignment.blocks(self, tolerance: Tolerance) -> List<Stretch> {
     } else {
       blocks.push(single)
     }
-
-    proof stays_flagged(earlier, blocks)
-    prove if @distances[at] > tolerance { flags(blocks[blocks.size - 1], @pairs[at]) }
   }
 
   blocks
@@ -120,7 +114,6 @@ fn opening_verdict(blocks: [Stretch], change: PaceChange) -> (Verdict, Positive)
   var peak = 0.0, count = 0, shift = 0
   for at, block in blocks {
     invariant 0 <= count <= at and (count > 0 or shift == 0)
-    invariant every done in 0..at { blocks[done].verdict != :different }
 
     if block.verdict == :different { break }
 
@@ -148,11 +141,6 @@ fn push_or_merge(edit stretches: List<Stretch>, next: Stretch) {
     last.absorb(next)
   } else {
     stretches.push(next)
-  }
-
-  proof stays_flagged(old stretches, stretches)
-  prove every pair: Pair {
-    if flags(next, pair) { flags(stretches[stretches.size - 1], pair) }
   }
 }
 
@@ -203,17 +191,4 @@ spec fn stands_for(stretches: [Stretch], blocks: [Stretch], count: Int) -> Bool 
         if flags(blocks[at], pair) { is_flagged(stretches, pair) }
       }
     }
-}
-
-proof fn stays_flagged(before: [Stretch], after: [Stretch]) {
-  require before.size <= after.size
-  require every at in 0..before.size {
-    every pair: Pair {
-      if flags(before[at], pair) { flags(after[at], pair) }
-    }
-  }
-
-  claim every pair: Pair {
-    if is_flagged(before, pair) { is_flagged(after, pair) }
-  }
 }

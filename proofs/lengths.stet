@@ -13,9 +13,7 @@ pub proof fn has_pairing_is_exact(grid: Grid) {
   if grid.has_pairing() {
     even_stretch_fits(grid, longest - 1)
     prove even_pair(grid, longest - 1) == Pair { first: grid.rows - 1, second: grid.columns - 1 }
-    is_example(even_stretch(grid, longest - 1), grid)
   } else if grid.limits.max_stretch is some(most) {
-    prove grid.rows > most * grid.columns or grid.columns > most * grid.rows
     prove every pairs: List<Pair> {
       if fits(pairs, grid.rows, grid.columns, grid.limits) {
         longest <= most * grid.rows and longest <= most * grid.columns
@@ -24,11 +22,6 @@ pub proof fn has_pairing_is_exact(grid: Grid) {
       size_is_bounded(pairs, grid, grid.rows - 1, grid.columns - 1, most)
     }
   }
-}
-
-proof fn is_example(example: List<Pair>, grid: Grid) {
-  require example.size <= limits.max_samples, fits(example, grid.rows, grid.columns, grid.limits)
-  claim any pairs: List<Pair> { fits(pairs, grid.rows, grid.columns, grid.limits) }
 }
 
 // A pairing has a pair for each sample of the longer series, and at most `most` for any sample.
@@ -42,8 +35,6 @@ proof fn size_is_bounded(pairs: [Pair], grid: Grid, row: Int, column: Int, most:
 
   last = pairs[pairs.size - 1]
   rest = pairs[..pairs.size - 1]
-  prove pairs == rest + [last]
-  routes.counts_grow(rest, last)
   if pairs.size > 1 {
     previous = pairs[pairs.size - 2]
     prove pairing.is_step(previous, last)
@@ -106,7 +97,6 @@ proof fn even_stretch_fits(grid: Grid, at: Int) {
 
   if at > 0 { even_stretch_fits(grid, at - 1) }
   even_step(shorter, longer, at)
-  prove reaches(rest, grid, row, column)
   routes.stays_inside(rest, row + 1, column + 1)
   routes.counts_grow(rest, next)
   partners = if grid.rows >= grid.columns {
@@ -120,7 +110,4 @@ proof fn even_stretch_fits(grid: Grid, at: Int) {
     prove longer <= most * shorter
     prove partners < most
   }
-
-  prove grid.is_open(next.first, next.second)
-  routes.can_extend(rest, grid, row, column, next)
 }

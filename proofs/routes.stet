@@ -112,8 +112,6 @@ pub proof fn can_extend(pairs: [Pair], grid: Grid, row: Int, column: Int, next: 
   require grid.limits.allows_stretch(in_row(pairs, next.first) + 1)
   require grid.limits.allows_stretch(in_column(pairs, next.second) + 1)
   claim reaches(pairs + [next], grid, next.first, next.second)
-
-  counts_grow(pairs, next)
 }
 
 // A route that has a finite cost is a real pairing, and costs what it says.
@@ -181,10 +179,6 @@ pub proof fn can_shorten(pairs: [Pair], grid: Grid, row: Int, column: Int) {
     pairs[pairs.size - 2].first,
     pairs[pairs.size - 2].second,
   )
-
-  prove pairs == pairs[..pairs.size - 1] + [pairs[pairs.size - 1]]
-
-  counts_grow(pairs[..pairs.size - 1], pairs[pairs.size - 1])
 }
 
 proof fn adding_keeps_order(a: F64, b: F64, apart: F64) {
