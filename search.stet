@@ -7,8 +7,8 @@
 
 part proofs/search
 
-import ./limits { Grid, Positive }
-import ./pairing { Pair, fits, total_distance }
+import ./limits { Grid, Limits, Positive }
+import ./pairing { Pair, fits, in_column, in_row, total_distance }
 import ./proofs/routes { best, has_valid_distances }
 
 pub type AlignError =
@@ -94,8 +94,60 @@ fn Totals.at(self, column: Int) -> F64 {
 // along the row, and negative if it runs down the column. They take most of the search's memory.
 data Blocks { start: Size, lengths: List<i32> }
 
-// Returns the pairs in order, and their total distance. The grid has to have a pairing.
+// Above this limit on stretching, a search takes several times as long as one with no limit.
+const costly_stretch = 8
+
+// Returns the pairs in order, and their total distance.
 pub fn cheapest_pairing(grid: Grid, distance: pure fn(Int, Int) -> F64) -> (List<Pair>, F64)
+    fails AlignError {
+  claim if succeeds { fits(result.0, grid.rows, grid.columns, grid.limits) }
+  claim if succeeds { identical(result.1, total_distance(result.0, distance)) }
+  claim if succeeds {
+    result.1 < F64.infinity() and costs_at_least(grid, distance, result.1)
+  }
+
+  claim if fails :infinite_total { costs_at_least(grid, distance, F64.infinity()) }
+  claim if fails :bad_distance(pair) { is_bad(grid, distance, pair) }
+  claim not (fails :no_pairing) and not (fails :too_long)
+
+  // A generous limit seldom binds, and if the cheapest pairing without it obeys it, that's the
+  // answer.
+  if grid.limits.max_stretch is some(most) and most > costly_stretch {
+    loose = Grid { ..grid, limits: Limits { ..grid.limits, max_stretch: none } }
+    prove every other: List<Pair> {
+      if fits(other, grid.rows, grid.columns, grid.limits) {
+        fits(other, grid.rows, grid.columns, loose.limits)
+      }
+    }
+
+    found = search_grid(loose, distance)
+    proof routes.stays_inside(found.0, grid.rows, grid.columns)
+    if stretches_at_most(grid, found.0, most) { return found }
+  }
+
+  search_grid(grid, distance)
+}
+
+fn stretches_at_most(grid: Grid, pairs: [Pair], most: Positive) -> Bool {
+  claim if result {
+    every pair in pairs {
+      in_row(pairs, pair.first) <= most and in_column(pairs, pair.second) <= most
+    }
+  }
+
+  var in_rows = List.filled(grid.rows, 0), in_columns = List.filled(grid.columns, 0)
+  for at, pair in pairs {
+    invariant every row, count in in_rows { count == in_row(pairs[..at], row) }
+    invariant every column, count in in_columns { count == in_column(pairs[..at], column) }
+
+    in_rows[pair.first] += 1
+    in_columns[pair.second] += 1
+  }
+
+  in_rows.all(count => count <= most) and in_columns.all(count => count <= most)
+}
+
+fn search_grid(grid: Grid, distance: pure fn(Int, Int) -> F64) -> (List<Pair>, F64)
     fails AlignError {
   claim if succeeds { fits(result.0, grid.rows, grid.columns, grid.limits) }
   claim if succeeds { identical(result.1, total_distance(result.0, distance)) }

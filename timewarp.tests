@@ -24,6 +24,17 @@ test "a tighter limit costs more" {
   expect align(early, late, absolute_difference, Limits { max_drift: 1 }).total == 18.0
 }
 
+test "a generous limit holds, whether or not it binds" {
+  early = [0.0] + List.filled(12, 9.0)
+  late = List.filled(12, 0.0) + [9.0]
+  expect align(early, late, absolute_difference, Limits { max_stretch: 12 }).total == 0.0
+  expect align(early, late, absolute_difference, Limits { max_stretch: 11 }).total == 9.0
+
+  limits = Limits { max_stretch: 11 }
+  expect align([0.0, 9.0], late, absolute_difference, limits).total == 9.0
+  expect align(late, [0.0, 9.0], absolute_difference, limits).total == 9.0
+}
+
 test "it says so when no pairing fits" {
   limits = Limits { max_stretch: 2 }
   expect align([1.0], [1.0, 1.0, 1.0], absolute_difference, limits) fails :no_pairing

@@ -30,6 +30,8 @@ fn compare(length: Size, limits: Limits) {
 
 fn main() {
   compare(5_000, Limits {})
+  compare(5_000, Limits { max_stretch: Int.max_value() })
+  compare(2_000, Limits { max_stretch: 8 })
   compare(2_000, Limits { max_stretch: 20 })
   compare(500_000, Limits { max_stretch: 2, max_drift: 25 })
 
