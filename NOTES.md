@@ -18,3 +18,19 @@
 6. Every sample is in exactly one stretch. No real difference is hidden, and a stretch that's called
    faster or slower really is.
 7. Every sample of every series counts toward the average.
+
+## Other rules
+- Two empty series have an empty pairing. An empty series and another have none.
+- Among equally cheap pairings, one that moves on in both series is preferred, working back from the
+  end. So a series is paired with itself sample by sample.
+- A bad distance is only noticed between samples within the limit on drift.
+- Of two middle partners, a marker goes to the earlier.
+- Pace is counted in samples, so both series are taken to have the same sampling rate. A recording
+  that's slower throughout is reported as slower.
+- A sample and all its partners are in the same stretch, so one real difference during a pause makes
+  the whole pause `different`.
+- A difference in value ends a change of pace, and the parts on each side are judged separately.
+- Of two middle lengths, the average has the shorter. A series that lingers adds each of those samples
+  to the mean.
+- `average` fails, and leaves nothing out, if it's given no series, a bad sample, or lengths that no
+  one series could be paired with, or if any series can't be aligned with one of its guesses.
