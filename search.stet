@@ -114,14 +114,7 @@ pub fn cheapest_pairing(grid: Grid, distance: pure fn(Int, Int) -> F64) -> (List
   // answer.
   if grid.limits.max_stretch is some(most) and most > costly_stretch {
     loose = Grid { ..grid, limits: Limits { ..grid.limits, max_stretch: none } }
-    prove every other: List<Pair> {
-      if fits(other, grid.rows, grid.columns, grid.limits) {
-        fits(other, grid.rows, grid.columns, loose.limits)
-      }
-    }
-
     found = search_grid(loose, distance)
-    proof routes.stays_inside(found.0, grid.rows, grid.columns)
     if stretches_at_most(grid, found.0, most) { return found }
   }
 

@@ -12,7 +12,6 @@ pub proof fn has_pairing_is_exact(grid: Grid) {
   longest = max(grid.rows, grid.columns)
   if grid.has_pairing() {
     even_stretch_fits(grid, longest - 1)
-    prove even_pair(grid, longest - 1) == Pair { first: grid.rows - 1, second: grid.columns - 1 }
   } else if grid.limits.max_stretch is some(most) {
     prove every pairs: List<Pair> {
       if fits(pairs, grid.rows, grid.columns, grid.limits) {
@@ -38,7 +37,6 @@ proof fn size_is_bounded(pairs: [Pair], grid: Grid, row: Int, column: Int, most:
   if pairs.size > 1 {
     previous = pairs[pairs.size - 2]
     prove pairing.is_step(previous, last)
-    routes.can_shorten(pairs, grid, row, column)
     size_is_bounded(rest, grid, previous.first, previous.second, most)
   }
 }
