@@ -22,7 +22,8 @@
 ## Other rules
 - Two empty series have an empty pairing. An empty series and another have none.
 - Among equally cheap pairings, one that moves on in both series is preferred, working back from the
-  end. So a series is paired with itself sample by sample.
+  end, and then one that moves on in the second. So a series is paired with itself sample by sample.
+  If two totals only tie because they were rounded, either pairing may be taken.
 - A bad distance is only noticed between samples within the limit on drift.
 - Of two middle partners, a marker goes to the earlier.
 - Pace is counted in samples, so both series are taken to have the same sampling rate. A recording

@@ -77,3 +77,52 @@ test "align finds the cheapest of all the pairings that fit, or says why it can'
     }
   }
 }
+
+// A pairing's steps from the last to the first. Each is 0 if both series move on, 1 if only the
+// second does, and 2 if only the first does.
+fn steps_back(pairs: [Pair]) -> List<Int> {
+  var steps = List<Int>()
+  for at in reverse 1..pairs.size {
+    (from, to) = (pairs[at - 1], pairs[at])
+    steps.push(if from.first == to.first { 1 } else if from.second == to.second { 2 } else { 0 })
+  }
+
+  steps
+}
+
+// The distances are small whole numbers, so ties are common and none of them comes from rounding.
+fn expect_preferred(rows: Int, columns: Int, limits: Limits, pairings: [List<Pair>]) {
+  allowed = pairings.filter(pairs => obeys(pairs, rows, columns, limits))
+  if allowed.is_empty() { return }
+
+  first = List.filled_by(rows, i => i)
+  second = List.filled_by(columns, j => j)
+  var rng = random.new(1)
+  for round in 0..12 {
+    distances = first.map(_ => second.map(_ => F64(rng.below(1 + round % 4))))
+    lowest = allowed.map(pairs => total(pairs, distances)).min()
+    cheapest = allowed.filter(pairs => total(pairs, distances) == lowest)
+    alignment = timewarp.align(first, second, (i, j) => distances[i][j], limits)
+    expect alignment.pairs == cheapest.min_by(pairs => steps_back(pairs))
+  }
+}
+
+test "of the cheapest pairings, align takes the one whose last steps move on in both series" {
+  rows = each(1..=6)
+  columns = each(1..=6)
+  pairings = all_pairings(rows, columns)
+  stretches: List<timewarp.Positive?> = [none, 2, 3]
+  drifts: List<Size?> = [none, 0, 1]
+  for max_stretch in stretches {
+    for max_drift in drifts {
+      expect_preferred(rows, columns, Limits { max_stretch, max_drift }, pairings)
+    }
+  }
+}
+
+// Above a limit of 8, align first searches without the limit.
+test "a generous limit on stretching breaks ties the same way" {
+  (rows, columns) = each((2, 14), (14, 2), (3, 14), (14, 3))
+  limits = Limits { max_stretch: each(9, 11, 14) }
+  expect_preferred(rows, columns, limits, all_pairings(rows, columns))
+}
