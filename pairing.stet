@@ -11,6 +11,11 @@ pub spec fn is_step(from: Pair, to: Pair) -> Bool {
   0 <= to.first - from.first <= 1 and 0 <= to.second - from.second <= 1 and from != to
 }
 
+// A step on which one series stays where it is.
+pub spec fn lingers(from: Pair, to: Pair) -> Bool {
+  from.first == to.first or from.second == to.second
+}
+
 // Goes step by step from the first samples of two series, with these lengths, to their last.
 pub spec fn is_pairing(pairs: [Pair], rows: Int, columns: Int) -> Bool {
   last = pairs.last() else return rows == 0 and columns == 0
@@ -75,4 +80,24 @@ pub spec fn fits(pairs: [Pair], rows: Int, columns: Int, limits: Limits) -> Bool
 pub spec fn total_distance(pairs: [Pair], distance: pure fn(Int, Int) -> F64) -> F64 {
   last = pairs.last() else return 0.0
   total_distance(pairs[..pairs.size - 1], distance) + distance(last.first, last.second)
+}
+
+// A step only lingers if the pairing up to it is strictly cheaper than any within the limits from
+// which both series could have moved on to the same pair.
+pub spec fn lingers_only_to_gain(
+  pairs: [Pair],
+  rows: Int,
+  columns: Int,
+  limits: Limits,
+  distance: pure fn(Int, Int) -> F64,
+) -> Bool {
+  every at in 1..pairs.size {
+    every other: List<Pair> {
+      if lingers(pairs[at - 1], pairs[at])
+          and is_pairing(other, pairs[at].first, pairs[at].second)
+          and obeys(other, rows, columns, limits) {
+        total_distance(pairs[..at], distance) < total_distance(other, distance)
+      }
+    }
+  }
 }

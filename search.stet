@@ -8,8 +8,9 @@
 part proofs/search
 
 import ./limits { Grid, Limits, Positive }
-import ./pairing { Pair, fits, in_column, in_row, total_distance }
+import ./pairing { Pair, fits, in_column, in_row, lingers_only_to_gain, total_distance }
 import ./proofs/routes { best, has_valid_distances }
+import ./proofs/ties
 
 pub type AlignError =
   // No pairing fits the limits.
@@ -106,6 +107,10 @@ pub fn cheapest_pairing(grid: Grid, distance: pure fn(Int, Int) -> F64) -> (List
     result.1 < F64.infinity() and costs_at_least(grid, distance, result.1)
   }
 
+  claim if succeeds {
+    lingers_only_to_gain(result.0, grid.rows, grid.columns, grid.limits, distance)
+  }
+
   claim if fails :infinite_total { costs_at_least(grid, distance, F64.infinity()) }
   claim if fails :bad_distance(pair) { is_bad(grid, distance, pair) }
   claim not (fails :no_pairing) and not (fails :too_long)
@@ -148,6 +153,10 @@ fn search_grid(grid: Grid, distance: pure fn(Int, Int) -> F64) -> (List<Pair>, F
     result.1 < F64.infinity() and costs_at_least(grid, distance, result.1)
   }
 
+  claim if succeeds {
+    lingers_only_to_gain(result.0, grid.rows, grid.columns, grid.limits, distance)
+  }
+
   claim if fails :infinite_total { costs_at_least(grid, distance, F64.infinity()) }
   claim if fails :bad_distance(pair) { is_bad(grid, distance, pair) }
   claim not (fails :no_pairing) and not (fails :too_long)
@@ -169,6 +178,7 @@ fn search_grid(grid: Grid, distance: pure fn(Int, Int) -> F64) -> (List<Pair>, F
   if total == F64.infinity() { fail :infinite_total }
 
   proof best_is_sound(grid, distance, grid.rows - 1, grid.columns - 1)
+  proof ties.best_lingers_only_to_gain(grid, distance)
   (trace_back(grid, distance, rows), total)
 }
 

@@ -56,6 +56,17 @@ pub fn align<A, B>(
     }
   }
 
+  // Where it costs no more, both series move on.
+  claim if succeeds {
+    pairing.lingers_only_to_gain(
+      result.pairs,
+      first.size,
+      second.size,
+      limits,
+      (i, j) => apart(first, second, distance, i, j),
+    )
+  }
+
   claim if succeeds {
     result.distances.size == result.pairs.size and every at, pair in result.pairs {
       pair.first < first.size
