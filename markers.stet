@@ -20,6 +20,11 @@ pub fn Alignment.carry_to_second(self, markers: [Int]) -> List<Int> fails NoSuch
     }
   }
 
+  claim if succeeds {
+    every at, marker in markers { is_middle(@pairs, true, marker, result[at]) }
+  }
+
+  proof pairing.partners_are_consecutive(@pairs)
   markers.map(marker => @pairs[middle_pair(@pairs, marker, pair => pair.first)].second)
 }
 
@@ -33,6 +38,11 @@ pub fn Alignment.carry_to_first(self, markers: [Int]) -> List<Int> fails NoSuchS
     }
   }
 
+  claim if succeeds {
+    every at, marker in markers { is_middle(@pairs, false, marker, result[at]) }
+  }
+
+  proof pairing.partners_are_consecutive(@pairs)
   markers.map(marker => @pairs[middle_pair(@pairs, marker, pair => pair.second)].first)
 }
 
@@ -42,6 +52,28 @@ spec fn keeps_order(markers: [Int], carried: [Int]) -> Bool {
       if markers[a] <= markers[b] { carried[a] <= carried[b] }
     }
   }
+}
+
+// Halfway from the marker's first partner to its last, rounded down.
+spec fn is_middle(pairs: [Pair], is_in_first: Bool, marker: Int, carried: Int) -> Bool {
+  every low: Int {
+    every high: Int {
+      if has_partners(pairs, is_in_first, marker, low, high) { carried == (low + high) / 2 }
+    }
+  }
+}
+
+spec fn has_partners(pairs: [Pair], is_in_first: Bool, marker: Int, low: Int, high: Int) -> Bool {
+  (any pair in pairs { sides(pair, is_in_first) == (marker, low) })
+    and (any pair in pairs { sides(pair, is_in_first) == (marker, high) })
+    and every pair in pairs {
+      (position, partner) = sides(pair, is_in_first)
+      position != marker or low <= partner <= high
+    }
+}
+
+spec fn sides(pair: Pair, is_in_first: Bool) -> (Int, Int) {
+  if is_in_first { (pair.first, pair.second) } else { (pair.second, pair.first) }
 }
 
 // Finds the middle one of the pairs that have this position, or the earlier of the middle two.

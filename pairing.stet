@@ -56,6 +56,24 @@ pub proof fn steps_go_forward(pairs: [Pair], rows: Int, columns: Int) {
   }
 }
 
+// While one series lingers, the other moves on by a sample for each pair.
+pub proof fn partners_are_consecutive(pairs: [Pair]) {
+  require is_pairing(pairs, rows_of(pairs), columns_of(pairs))
+  claim every later in 0..pairs.size {
+    every earlier in 0..later {
+      (from, to) = (pairs[earlier], pairs[later])
+      if lingers(from, to) {
+        to.first - from.first + to.second - from.second == later - earlier
+      }
+    }
+  }
+
+  decreases pairs.size
+
+  steps_go_forward(pairs, rows_of(pairs), columns_of(pairs))
+  if pairs.size > 1 { partners_are_consecutive(pairs[..pairs.size - 1]) }
+}
+
 // How many samples one sample of the first series is paired with.
 pub spec fn in_row(pairs: [Pair], row: Int) -> Int { pairs.count(pair => pair.first == row) }
 

@@ -38,3 +38,23 @@ test "markers keep their order, and land on a partner" (first: List<u8>, second:
     expect alignment.pairs.any(pair => pair.first == i and pair.second == j)
   }
 }
+
+// With only four values, samples often have several partners.
+type Level = u8 where it < 4
+
+test "a marker goes to the middle partner, or the earlier of the middle two" (
+  first: List<Level>,
+  second: List<Level>,
+) {
+  if first.is_empty() or second.is_empty() { return }
+  alignment = align(first, second, (a, b) => absolute_difference(F64(a), F64(b)))
+  for i in 0..first.size {
+    partners = alignment.pairs.filter(pair => pair.first == i).map(pair => Int(pair.second))
+    expect alignment.carry_to_second([i]) == [partners[(partners.size - 1) / 2]]
+  }
+
+  for j in 0..second.size {
+    partners = alignment.pairs.filter(pair => pair.second == j).map(pair => Int(pair.first))
+    expect alignment.carry_to_first([j]) == [partners[(partners.size - 1) / 2]]
+  }
+}
