@@ -1,5 +1,4 @@
-import random
-import timewarp { Alignment, Limits, PaceChange, Span, Stretch, absolute_difference, align }
+import timewarp { PaceChange, absolute_difference, align }
 
 // Counts up from 0, and holds each number for as many samples as it's told.
 fn ramp(holds: [Size]) -> List<F64> {
@@ -63,68 +62,4 @@ test "a difference in value interrupts a change of pace" {
   dragging[12] += 0.4
   expect report(ramp(steady(13)), dragging)
     == "slower 0..6 0..12, different 6..7 12..14, slower 7..13 14..26"
-}
-
-fn covers(spans: [Span], size: Size) -> Bool {
-  var next = 0
-  for span in spans {
-    if span.start != next or span.size() == 0 { return false }
-    next = span.end
-  }
-
-  next == size
-}
-
-fn is_change(longer: Int, shorter: Int, change: PaceChange) -> Bool {
-  longer - shorter >= change.min_shift and F64(longer) >= change.min_ratio * F64(shorter)
-}
-
-fn expect_truthful(stretch: Stretch, alignment: Alignment, change: PaceChange) {
-  var distances = List<F64>(), partners = Map<Int, Int>(), partners_back = Map<Int, Int>()
-  for at, pair in alignment.pairs {
-    is_inside = stretch.first.start <= pair.first < stretch.first.end
-    expect is_inside == (stretch.second.start <= pair.second < stretch.second.end)
-    if not is_inside { continue }
-    distances.push(alignment.distances[at])
-    partners.increment(pair.first)
-    partners_back.increment(pair.second)
-  }
-
-  expect stretch.max_distance == distances.max()
-  expect (stretch.verdict == :different) == (stretch.max_distance > 0.25)
-  if stretch.verdict == :different { return }
-
-  // A change of pace is real, and no pause that's long enough by itself goes unreported.
-  if stretch.verdict == :slower {
-    expect is_change(stretch.second.size(), stretch.first.size(), change)
-  } else {
-    expect not partners.any((_, count) => is_change(count, 1, change))
-  }
-
-  if stretch.verdict == :faster {
-    expect is_change(stretch.first.size(), stretch.second.size(), change)
-  } else {
-    expect not partners_back.any((_, count) => is_change(count, 1, change))
-  }
-}
-
-fn uneven_ramp(edit rng: random.Rng) -> List<F64> {
-  holds: List<Size> = List.filled_by(30, _ => if rng.below(3) == 0 { 1 + rng.below(7) } else { 1 })
-  ramp(holds).map(value => value + if rng.below(25) == 0 { 0.4 } else { 0.1 * rng.float() })
-}
-
-test "stretches cover both series, and each verdict is true" (seed: u32) {
-  var rng = random.new(seed)
-  first = uneven_ramp(edit rng)
-  second = uneven_ramp(edit rng)
-  change = PaceChange { min_ratio: 1.01 + 2.0 * rng.float(), min_shift: 1 + rng.below(6) }
-  alignment = align(first, second, absolute_difference, Limits { max_stretch: 7 })
-  stretches = alignment.stretches(0.25, change)
-
-  expect covers(stretches.map(stretch => stretch.first), first.size)
-  expect covers(stretches.map(stretch => stretch.second), second.size)
-  for at, stretch in stretches {
-    expect at == 0 or stretches[at - 1].verdict != stretch.verdict
-    expect_truthful(stretch, alignment, change)
-  }
 }

@@ -1,0 +1,136 @@
+// Checks each stretch against the pairs that it stands for, by counting them.
+import random
+import timewarp { Alignment, Limits, PaceChange, Span, Stretch, absolute_difference, align }
+
+fn covers(spans: [Span], size: Size) -> Bool {
+  var next = 0
+  for span in spans {
+    if span.start != next or span.size() == 0 { return false }
+    next = span.end
+  }
+
+  next == size
+}
+
+fn is_change(longer: Int, shorter: Int, change: PaceChange) -> Bool {
+  longer - shorter >= change.min_shift and F64(longer) >= change.min_ratio * F64(shorter)
+}
+
+fn expect_truthful(stretch: Stretch, alignment: Alignment, tolerance: F64, change: PaceChange) {
+  var distances = List<F64>(), partners = Map<Int, Int>(), partners_back = Map<Int, Int>()
+  for at, pair in alignment.pairs {
+    is_inside = stretch.first.start <= pair.first < stretch.first.end
+    expect is_inside == (stretch.second.start <= pair.second < stretch.second.end)
+    if not is_inside { continue }
+    distances.push(alignment.distances[at])
+    partners.increment(pair.first)
+    partners_back.increment(pair.second)
+  }
+
+  expect stretch.max_distance == distances.max()
+  expect (stretch.verdict == :different) == (stretch.max_distance > tolerance)
+  if stretch.verdict == :different { return }
+
+  // A change of pace is real, and no pause that's long enough by itself goes unreported.
+  if stretch.verdict == :slower {
+    expect is_change(stretch.second.size(), stretch.first.size(), change)
+  } else {
+    expect not partners.any((_, count) => is_change(count, 1, change))
+  }
+
+  if stretch.verdict == :faster {
+    expect is_change(stretch.first.size(), stretch.second.size(), change)
+  } else {
+    expect not partners_back.any((_, count) => is_change(count, 1, change))
+  }
+}
+
+fn expect_true_report(
+  first: [F64],
+  second: [F64],
+  limits: Limits,
+  tolerance: timewarp.Tolerance,
+  change: PaceChange,
+) {
+  alignment = align(first, second, absolute_difference, limits)
+  stretches = alignment.stretches(tolerance, change)
+  expect covers(stretches.map(stretch => stretch.first), first.size)
+  expect covers(stretches.map(stretch => stretch.second), second.size)
+  for at, stretch in stretches {
+    expect at == 0 or stretches[at - 1].verdict != stretch.verdict
+    expect_truthful(stretch, alignment, tolerance, change)
+  }
+}
+
+fn uneven_ramp(edit rng: random.Rng) -> List<F64> {
+  var samples = List<F64>()
+  for value in 0..30 {
+    samples.grow_by(if rng.below(3) == 0 { 1 + rng.below(7) } else { 1 }, F64(value))
+  }
+
+  samples.map(value => value + if rng.below(25) == 0 { 0.4 } else { 0.1 * rng.float() })
+}
+
+test "stretches cover both series, and each verdict is true" (seed: u32) {
+  var rng = random.new(seed)
+  first = uneven_ramp(edit rng)
+  second = uneven_ramp(edit rng)
+  change = PaceChange { min_ratio: 1.01 + 2.0 * rng.float(), min_shift: 1 + rng.below(6) }
+  expect_true_report(first, second, Limits { max_stretch: 7 }, 0.25, change)
+}
+
+test "the verdicts are true of any series, tolerance and thresholds" (
+  first: List<u8>,
+  second: List<u8>,
+  tolerance: timewarp.Tolerance,
+  change: PaceChange,
+) {
+  if first.is_empty() != second.is_empty() { return }
+  expect_true_report(
+    first.map(it => F64(it)),
+    second.map(it => F64(it)),
+    Limits {},
+    tolerance,
+    change,
+  )
+}
+
+// Makes two series that rise by 1 at each step. A positive step holds its value for that many more
+// samples in the second series, and a negative one in the first. At none, their values differ.
+fn rising(steps: [Int?]) -> (List<F64>, List<F64>) {
+  var first = List<F64>(), second = List<F64>()
+  for value, step in steps {
+    first.grow_by(1 + max(-(step else 0), 0), F64(value))
+    second.grow_by(1 + max(step else 0, 0), F64(value) + if step is none { 0.4 } else { 0.0 })
+  }
+
+  (first, second)
+}
+
+test "the verdicts are true of every short pattern of pauses and differences" {
+  change = PaceChange { min_ratio: each(1.25, 2.0), min_shift: each(1, 3) }
+  choices: List<Int?> = [0, 1, 2, -1, -2, none]
+  for pattern in 0..6.pow(5) {
+    (first, second) = rising(List.filled_by(5, at => choices[pattern / 6.pow(at) % 6]))
+    expect_true_report(first, second, Limits {}, 0.25, change)
+  }
+}
+
+// Pauses of a sample or two, scattered thinly, add up to changes that only just count.
+test "the verdicts are true of a pace that's near the thresholds" (seed: u32) {
+  var rng = random.new(seed)
+  (pauses, hurries) = (rng.below(5), rng.below(5))
+  (first, second) = rising(List.filled_by(80, _ => {
+    draw = rng.below(12)
+    if draw < pauses {
+      1 + rng.below(3)
+    } else if draw < pauses + hurries {
+      -1 - rng.below(3)
+    } else {
+      0
+    }
+  }))
+
+  change = PaceChange { min_ratio: 1.0 + F64(1 + rng.below(8)) / 8.0, min_shift: 1 + rng.below(9) }
+  expect_true_report(first, second, Limits {}, 0.25, change)
+}
