@@ -8,6 +8,8 @@
   share a partner, so "keep their order" is read as "never swap".
 - **When is a stretch "really different", "faster" or "slower"?** The caller says how far apart two
   samples may be, since only they know the distance's units. Pace has defaults that can be changed.
+- **When must a change of pace be reported?** Whenever a run of pairs with no real difference meets
+  both thresholds. Some of that run is then called faster or slower, though maybe not all of it.
 
 ## Rules that must always hold
 1. The pairing covers every sample of both series, and never goes backward.
@@ -16,7 +18,7 @@
 4. I'm told that no pairing fits exactly when none does.
 5. My markers keep their order, and each lands on a sample that it was paired with.
 6. Every sample is in exactly one stretch. No real difference is hidden, and a stretch that's called
-   faster or slower really is.
+   different, faster or slower really is. No part of an `alike` stretch is a change of pace.
 7. Every sample of every series counts toward the average.
 
 ## Other rules
@@ -31,6 +33,7 @@
 - A sample and all its partners are in the same stretch, so one real difference during a pause makes
   the whole pause `different`.
 - A difference in value ends a change of pace, and the parts on each side are judged separately.
+- `min_ratio` is rounded down to a multiple of 2^-32, so 55 samples against 50 reach a ratio of 1.1.
 - Of two middle lengths, the average has the shorter. A series that lingers adds each of those samples
   to the mean.
 - `average` fails, and leaves nothing out, if it's given no series, a bad sample, or lengths that no

@@ -19,20 +19,10 @@ pub data Stretch {
 pub fn Stretch.speed(self) -> F64 { F64(@first.size()) / F64(@second.size()) }
 
 pub type Tolerance = F64 where it >= 0.0
-pub type Ratio = F64 where it > 1.0
-
-// What a stretch needs, to count as faster or slower. Noise makes a pairing wobble, so it needs
-// both.
-pub data PaceChange {
-  // One series takes at least this many times as long as the other.
-  min_ratio: Ratio = 1.25,
-
-  // It takes at least this many samples more.
-  min_shift: Positive = 5,
-}
 
 // Lists the stretches in order. They cover each series with no gap or overlap, and neighbors have
-// different verdicts. Paired samples that are more than `tolerance` apart really differ.
+// different verdicts. Paired samples that are more than `tolerance` apart really differ, and any
+// part of the pairing that meets both of `change`'s thresholds is kept out of an `alike` stretch.
 pub fn Alignment.stretches(
   self,
   tolerance: Tolerance,
@@ -48,14 +38,14 @@ pub fn Alignment.stretches(
   while next < blocks.size {
     decreases blocks.size - next
 
-    (verdict, count) = opening_verdict(blocks[next..], change)
-    for at in next..next + count {
-      invariant stands_for(stretches, blocks, at)
-
-      push_or_merge(edit stretches, Stretch { ..blocks[at], verdict })
+    found = next_finding(blocks, next, change) else {
+      push_remainder(edit stretches, blocks, next, blocks.size, change)
+      break
     }
 
-    next += count
+    push_remainder(edit stretches, blocks, next, found.start, change)
+    push_or_merge(edit stretches, joined(blocks, found.start, found.end, found.verdict))
+    next = found.end
   }
 
   stretches
@@ -94,39 +84,34 @@ fn Alignment.blocks(self, tolerance: Tolerance) -> List<Stretch> {
   blocks
 }
 
-// Returns the verdict on the first block, and the number of blocks that it holds for.
-//
-// A change of pace begins where one series lingers. Its lead is the number of samples that it has
-// taken beyond what the ratio asks for, and the change ends where that lead peaks. The search for a
-// higher peak gives up once the lead has fallen by min_shift, so that two changes that are far
-// apart aren't reported as one.
-fn opening_verdict(blocks: [Stretch], change: PaceChange) -> (Verdict, Positive) {
-  require not blocks.is_empty()
-  claim result.1 <= blocks.size
-  claim every at in 0..result.1 {
-    (blocks[at].verdict == :different) == (result.0 == :different)
+// Adds the blocks that lie between two findings. They're alike, apart from any faint changes of
+// pace.
+fn push_remainder(
+  edit stretches: List<Stretch>,
+  blocks: [Stretch],
+  start: Size,
+  end: Size,
+  change: PaceChange,
+) {
+  var next = start
+  while faint_change(blocks, next, end, change) is some(found) {
+    decreases end - next
+
+    if next < found.start { stretches.push(joined(blocks, next, found.start, :alike)) }
+    push_or_merge(edit stretches, joined(blocks, found.start, found.end, found.verdict))
+    next = found.end
   }
 
-  opening = blocks[0]
-  if opening.verdict == :different { return (:different, 1) }
+  if next < end { stretches.push(joined(blocks, next, end, :alike)) }
+}
 
-  is_slower = opening.second.size() > opening.first.size()
-  var peak = 0.0, count = 0, shift = 0
-  for at, block in blocks {
-    invariant 0 <= count <= at and (count > 0 or shift == 0)
+// Makes one stretch of the blocks from start up to end.
+fn joined(blocks: [Stretch], start: Size, end: Size, verdict: Verdict) -> Stretch {
+  require start < end <= blocks.size
 
-    if block.verdict == :different { break }
-
-    in_first = block.first.end - opening.first.start
-    in_second = block.second.end - opening.second.start
-    (longer, shorter) = if is_slower { (in_second, in_first) } else { (in_first, in_second) }
-    lead = F64(longer) - change.min_ratio * F64(shorter)
-    if lead < 0.0 or lead < peak - F64(change.min_shift) { break }
-    if lead >= peak { (peak, count, shift) = (lead, at + 1, longer - shorter) }
-  }
-
-  if shift < change.min_shift { return (:alike, 1) }
-  (if is_slower { :slower } else { :faster }, count)
+  var stretch = Stretch { ..blocks[start], verdict }
+  for at in start + 1..end { stretch.absorb(blocks[at]) }
+  stretch
 }
 
 fn push_or_merge(edit stretches: List<Stretch>, next: Stretch) {
@@ -178,17 +163,4 @@ spec fn flags(stretch: Stretch, pair: Pair) -> Bool {
 
 spec fn is_flagged(stretches: [Stretch], pair: Pair) -> Bool {
   any at in 0..stretches.size { flags(stretches[at], pair) }
-}
-
-// The stretches cover the first few blocks, and flag all that those do.
-spec fn stands_for(stretches: [Stretch], blocks: [Stretch], count: Int) -> Bool {
-  require 0 <= count <= blocks.size
-
-  if count == 0 { return stretches.is_empty() }
-  covers(stretches, blocks[count - 1].first.end, blocks[count - 1].second.end)
-    and every at in 0..count {
-      every pair: Pair {
-        if flags(blocks[at], pair) { is_flagged(stretches, pair) }
-      }
-    }
 }

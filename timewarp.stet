@@ -3,7 +3,7 @@
 
 pub module
 
-part markers, stretches, average
+part markers, stretches, pace, average
 
 import ./limits { Grid, Length }
 import ./pairing { fits, total_distance }

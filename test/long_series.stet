@@ -28,12 +28,27 @@ fn compare(length: Size, limits: Limits) {
   ensure(carried.is_sorted() and carried[length - 1] == length + 39, "the markers")
 }
 
+// Every 100 samples there are two pauses, which only count as a change of pace together.
+fn find_faint_changes(length: Size) {
+  even = sawtooth(length, 0)
+  var halting = List<F64>()
+  for at, sample in even {
+    halting.grow_by(if at % 100 == 40 { 5 } else if at % 100 == 45 { 2 } else { 1 }, sample)
+  }
+
+  alignment = timewarp.align(even, halting, absolute_difference, Limits { max_drift: 8 })
+  slower = alignment.stretches(0.0).filter(stretch => stretch.verdict == :slower)
+  ensure(slower.size == length / 100, "the number of faint changes")
+  ensure(slower.all(it => it.first.size() == 6 and it.second.size() == 11), "their lengths")
+}
+
 fn main() {
   compare(5_000, Limits {})
   compare(5_000, Limits { max_stretch: Int.max_value() })
   compare(2_000, Limits { max_stretch: 8 })
   compare(2_000, Limits { max_stretch: 20 })
   compare(500_000, Limits { max_stretch: 2, max_drift: 25 })
+  find_faint_changes(500_000)
 
   cycles = List.filled_by(50, slow => sawtooth(500, slow))
   typical = timewarp.average(cycles, absolute_difference, arithmetic_mean)

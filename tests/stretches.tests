@@ -42,6 +42,43 @@ test "a pause counts once it reaches the shift" {
     == "alike 0..1 0..1, slower 1..2 1..7, alike 2..3 7..8"
 }
 
+test "pauses that are too short by themselves count together" {
+  (even, dragging) = (ramp(steady(6)), ramp([5, 1, 1, 1, 1, 2]))
+  expect report(even, dragging) == "slower 0..6 0..11"
+  expect report(dragging, even) == "faster 0..11 0..6"
+}
+
+test "a change is found inside a long stretch that's alike as a whole" {
+  expect report(ramp(steady(72)), ramp(steady(30) + [2] + steady(10) + [5] + steady(30)))
+    == "alike 0..30 0..30, slower 30..42 30..47, alike 42..72 47..77"
+}
+
+test "a wobble some way before a change isn't part of it" {
+  expect report(ramp(steady(21)), ramp([2] + steady(10) + steady(10, 2)))
+    == "alike 0..11 0..12, slower 11..21 12..32"
+}
+
+// None of these ratios is exact as a float, and 1.1 * 50.0 is more than 55.
+test "a change that's exactly at the ratio counts" {
+  (shorter, longer, min_ratio) = each((50, 55, 1.1), (100, 115, 1.15), (9, 15, 5.0 / 3.0))
+  change = PaceChange { min_ratio, min_shift: longer - shorter }
+  dragging = ramp([longer - shorter] + steady(shorter - 2) + [2])
+  expect report(ramp(steady(shorter)), dragging, change) == "slower 0..{shorter} 0..{longer}"
+  expect report(ramp(steady(shorter)), dragging, PaceChange {
+    ..change,
+    min_ratio: min_ratio + 1e-9,
+  }) == "alike 0..{shorter} 0..{longer}"
+}
+
+test "thresholds may be as tight or as loose as their types allow" {
+  (even, paused) = (ramp(steady(3)), ramp([1, 2, 1]))
+  expect report(even, paused, PaceChange { min_ratio: 1.0 + F64.epsilon(), min_shift: 1 })
+    == "alike 0..1 0..1, slower 1..2 1..3, alike 2..3 3..4"
+  expect report(even, paused, PaceChange { min_ratio: F64.infinity(), min_shift: 1 })
+    == "alike 0..3 0..4"
+  expect report(even, paused, PaceChange { min_shift: Int.max_value() }) == "alike 0..3 0..4"
+}
+
 test "two pauses that are far apart are two stretches" {
   expect report(ramp(steady(32)), ramp([50] + steady(30) + [50]))
     == "slower 0..1 0..50, alike 1..31 50..80, slower 31..32 80..130"

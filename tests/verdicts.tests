@@ -45,6 +45,28 @@ fn expect_truthful(stretch: Stretch, alignment: Alignment, tolerance: F64, chang
   }
 }
 
+// Tries the run from each pair to each later one. If it meets both thresholds and has no real
+// difference, then some of it is reported as that change, and it isn't inside the opposite one.
+fn expect_no_hidden_change(stretches: [Stretch], alignment: Alignment, change: PaceChange) {
+  verdicts = alignment.pairs.map(pair => {
+    stretches[stretches.count(stretch => stretch.first.end <= pair.first)].verdict
+  })
+
+  for start, from in alignment.pairs {
+    var has_slower = false, has_faster = false
+    for at in start..alignment.pairs.size {
+      if verdicts[at] == :different { break }
+      if verdicts[at] == :slower { has_slower = true }
+      if verdicts[at] == :faster { has_faster = true }
+
+      to = alignment.pairs[at]
+      (in_first, in_second) = (to.first - from.first + 1, to.second - from.second + 1)
+      expect has_slower or not is_change(in_second, in_first, change)
+      expect has_faster or not is_change(in_first, in_second, change)
+    }
+  }
+}
+
 fn expect_true_report(
   first: [F64],
   second: [F64],
@@ -60,6 +82,8 @@ fn expect_true_report(
     expect at == 0 or stretches[at - 1].verdict != stretch.verdict
     expect_truthful(stretch, alignment, tolerance, change)
   }
+
+  expect_no_hidden_change(stretches, alignment, change)
 }
 
 fn uneven_ramp(edit rng: random.Rng) -> List<F64> {
