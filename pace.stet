@@ -55,7 +55,12 @@ fn Pace.after(self, block: Stretch) -> Lag { @lag(block.first.end, block.second.
 
 // Returns the first block that's different or the first clear change of pace, from this block on.
 fn next_finding(blocks: [Stretch], from: Size, change: PaceChange) -> Finding? {
+  claim if result is some(found) { from <= found.start and is_true(found, blocks) }
+  claim every at in from..(result?.start else blocks.size) { blocks[at].verdict != :different }
+
   for start in from..blocks.size {
+    invariant every at in from..start { blocks[at].verdict != :different }
+
     block = blocks[start]
     if block.verdict == :different {
       return Finding { verdict: :different, start, end: start + 1 }
@@ -73,9 +78,16 @@ fn next_finding(blocks: [Stretch], from: Size, change: PaceChange) -> Finding? {
 // peaks. The search for a higher peak gives up once the lead has fallen by min_shift, so that two
 // changes that are far apart aren't reported as one.
 fn Pace.clear_change(self, blocks: [Stretch], start: Size) -> Finding? {
+  require start < blocks.size
+  claim if result is some(found) { found.start == start and is_true(found, blocks) }
+
   opening = @before(blocks[start])
   var peak = opening, end = start
   for at in start..blocks.size {
+    invariant start <= end <= at
+      and peak == if end == start { opening } else { @after(blocks[end - 1]) }
+    invariant every done in start..at { blocks[done].verdict != :different }
+
     if blocks[at].verdict == :different { break }
 
     lag = @after(blocks[at])
@@ -91,9 +103,18 @@ fn Pace.clear_change(self, blocks: [Stretch], start: Size) -> Finding? {
 // finds the changes that lose their lead on the way, or don't have enough shift until after its
 // peak.
 fn faint_change(blocks: [Stretch], from: Size, to: Size, change: PaceChange) -> Finding? {
+  require to <= blocks.size
+  proved require every at in from..to { blocks[at].verdict != :different }
+  claim if result is some(found) {
+    from <= found.start and found.end <= to and is_true(found, blocks)
+  }
+
   (slower, faster) = (change.pace(is_slower: true), change.pace(is_slower: false))
   var slower_starts = List<Size>(), faster_starts = List<Size>()
   for at in from..to {
+    invariant every start in slower_starts { from <= start < at }
+    invariant every start in faster_starts { from <= start < at }
+
     slower.add_start(edit slower_starts, blocks, at)
     faster.add_start(edit faster_starts, blocks, at)
     if slower.change_ending(slower_starts, blocks, at) is some(found) { return found }

@@ -103,6 +103,7 @@ pub fn cheapest_pairing(grid: Grid, distance: pure fn(Int, Int) -> F64) -> (List
     fails AlignError {
   claim if succeeds { fits(result.0, grid.rows, grid.columns, grid.limits) }
   claim if succeeds { identical(result.1, total_distance(result.0, distance)) }
+  claim if succeeds { has_valid_distances(grid, distance, grid.rows) }
   claim if succeeds {
     result.1 < F64.infinity() and costs_at_least(grid, distance, result.1)
   }
@@ -149,6 +150,7 @@ fn search_grid(grid: Grid, distance: pure fn(Int, Int) -> F64) -> (List<Pair>, F
     fails AlignError {
   claim if succeeds { fits(result.0, grid.rows, grid.columns, grid.limits) }
   claim if succeeds { identical(result.1, total_distance(result.0, distance)) }
+  claim if succeeds { has_valid_distances(grid, distance, grid.rows) }
   claim if succeeds {
     result.1 < F64.infinity() and costs_at_least(grid, distance, result.1)
   }

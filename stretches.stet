@@ -33,9 +33,17 @@ pub fn Alignment.stretches(
     if @distances[at] > tolerance { is_flagged(result, pair) }
   }
 
+  claim every stretch in result { is_summary(stretch, @pairs, @distances, @pairs.size) }
+  claim every stretch in result {
+    (stretch.verdict == :different) == (stretch.max_distance > tolerance)
+  }
+
+  claim every at in 1..result.size { result[at - 1].verdict != result[at].verdict }
+
   blocks = @blocks(tolerance)
   var stretches = List<Stretch>(), next: Size = 0
   while next < blocks.size {
+    invariant stands_for(stretches, blocks, next) and not ends_alike(stretches)
     decreases blocks.size - next
 
     found = next_finding(blocks, next, change) else {
@@ -44,27 +52,22 @@ pub fn Alignment.stretches(
     }
 
     push_remainder(edit stretches, blocks, next, found.start, change)
-    push_or_merge(edit stretches, joined(blocks, found.start, found.end, found.verdict))
+    push_finding(edit stretches, blocks, found)
     next = found.end
   }
 
+  proof stretches_are_true(stretches, blocks, self, tolerance)
   stretches
 }
 
 // Cuts the pairing wherever both series move on, which gives the shortest stretches that share no
 // sample. They're judged by value alone.
 fn Alignment.blocks(self, tolerance: Tolerance) -> List<Stretch> {
-  claim covers(result, pairing.rows_of(@pairs), pairing.columns_of(@pairs))
-  claim every at, pair in @pairs {
-    if @distances[at] > tolerance { is_flagged(result, pair) }
-  }
+  claim are_blocks(result, self, tolerance, @pairs.size)
 
   var blocks = List<Stretch>()
   for at, Pair { first, second } in @pairs {
-    invariant covers(blocks, pairing.rows_of(@pairs[..at]), pairing.columns_of(@pairs[..at]))
-    invariant every done in 0..at {
-      if @distances[done] > tolerance { is_flagged(blocks, @pairs[done]) }
-    }
+    invariant are_blocks(blocks, self, tolerance, at)
 
     single = Stretch {
       verdict: if @distances[at] > tolerance { :different } else { :alike },
@@ -73,12 +76,15 @@ fn Alignment.blocks(self, tolerance: Tolerance) -> List<Stretch> {
       max_distance: @distances[at],
     }
 
+    spec earlier = blocks
     if edit blocks.last() is some(block)
         and (first < block.first.end or second < block.second.end) {
       block.absorb(single)
     } else {
       blocks.push(single)
     }
+
+    proof blocks_grow(earlier, blocks, self, tolerance, at)
   }
 
   blocks
@@ -93,40 +99,67 @@ fn push_remainder(
   end: Size,
   change: PaceChange,
 ) {
+  proved require is_chain(blocks) and start <= end <= blocks.size
+  proved require stands_for(stretches, blocks, start) and not ends_alike(stretches)
+  proved require every at in start..end { blocks[at].verdict != :different }
+  claim stands_for(stretches, blocks, end)
+
   var next = start
   while faint_change(blocks, next, end, change) is some(found) {
+    invariant start <= next <= end
+    invariant stands_for(stretches, blocks, next) and not ends_alike(stretches)
     decreases end - next
 
-    if next < found.start { stretches.push(joined(blocks, next, found.start, :alike)) }
-    push_or_merge(edit stretches, joined(blocks, found.start, found.end, found.verdict))
+    push_alike(edit stretches, blocks, next, found.start)
+    push_finding(edit stretches, blocks, found)
     next = found.end
   }
 
-  if next < end { stretches.push(joined(blocks, next, end, :alike)) }
+  push_alike(edit stretches, blocks, next, end)
+}
+
+fn push_alike(edit stretches: List<Stretch>, blocks: [Stretch], start: Size, end: Size) {
+  proved require is_chain(blocks) and start <= end <= blocks.size
+  proved require stands_for(stretches, blocks, start) and not ends_alike(stretches)
+  proved require every at in start..end { blocks[at].verdict != :different }
+  claim stands_for(stretches, blocks, end)
+
+  if start < end { stretches.push(joined(blocks, start, end, :alike)) }
+}
+
+fn push_finding(edit stretches: List<Stretch>, blocks: [Stretch], found: Finding) {
+  proved require is_chain(blocks) and is_true(found, blocks)
+  proved require stands_for(stretches, blocks, found.start)
+  claim stands_for(stretches, blocks, found.end) and not ends_alike(stretches)
+
+  next = joined(blocks, found.start, found.end, found.verdict)
+  if edit stretches.last() is some(last) and last.verdict == next.verdict {
+    spec earlier = last
+    last.absorb(next)
+    proof neighbors_join(earlier, next, last, blocks, found.start, found.end)
+  } else {
+    stretches.push(next)
+  }
 }
 
 // Makes one stretch of the blocks from start up to end.
 fn joined(blocks: [Stretch], start: Size, end: Size, verdict: Verdict) -> Stretch {
   require start < end <= blocks.size
+  proved require is_chain(blocks)
+  proved require every at in start..end {
+    (blocks[at].verdict == :different) == (verdict == :different)
+  }
+
+  claim result.verdict == verdict and joins(result, blocks, start, end)
 
   var stretch = Stretch { ..blocks[start], verdict }
-  for at in start + 1..end { stretch.absorb(blocks[at]) }
+  for at in start + 1..end {
+    invariant stretch.verdict == verdict and joins(stretch, blocks, start, at)
+
+    stretch.absorb(blocks[at])
+  }
+
   stretch
-}
-
-fn push_or_merge(edit stretches: List<Stretch>, next: Stretch) {
-  proved require covers(stretches, next.first.start, next.second.start)
-  proved require next.first.size() > 0 and next.second.size() > 0
-  claim covers(stretches, next.first.end, next.second.end)
-  claim every pair: Pair {
-    if is_flagged(old stretches, pair) or flags(next, pair) { is_flagged(stretches, pair) }
-  }
-
-  if edit stretches.last() is some(last) and last.verdict == next.verdict {
-    last.absorb(next)
-  } else {
-    stretches.push(next)
-  }
 }
 
 // Extends a stretch to the end of a later one.
@@ -163,4 +196,20 @@ spec fn flags(stretch: Stretch, pair: Pair) -> Bool {
 
 spec fn is_flagged(stretches: [Stretch], pair: Pair) -> Bool {
   any at in 0..stretches.size { flags(stretches[at], pair) }
+}
+
+spec fn is_inside(span: Span, position: Int) -> Bool { span.start <= position < span.end }
+
+// Of the first `count` pairs, the stretch has both samples or neither, and its `max_distance` is
+// the largest distance among those that it has.
+spec fn is_summary(stretch: Stretch, pairs: [Pair], distances: [F64], count: Int) -> Bool {
+  0 <= count <= pairs.size
+    and pairs.size == distances.size
+    and (every at in 0..count {
+      is_inside(stretch.first, pairs[at].first) == is_inside(stretch.second, pairs[at].second)
+        and if is_inside(stretch.first, pairs[at].first) { distances[at] <= stretch.max_distance }
+    })
+    and any at in 0..count {
+      is_inside(stretch.first, pairs[at].first) and distances[at] == stretch.max_distance
+    }
 }

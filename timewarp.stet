@@ -3,7 +3,7 @@
 
 pub module
 
-part markers, stretches, pace, average
+part markers, stretches, pace, average, proofs/stretches
 
 import ./limits { Grid, Length }
 import ./pairing { fits, total_distance }
@@ -30,7 +30,11 @@ pub type Alignment {
 }
   claim pairing.is_pairing(@pairs, pairing.rows_of(@pairs), pairing.columns_of(@pairs))
   claim pairing.never_goes_back(@pairs)
+  claim every pair in @pairs {
+    pair.first < limits.max_samples and pair.second < limits.max_samples
+  }
   claim @distances.size == @pairs.size
+  claim every distance in @distances { distance >= 0.0 }
 
 // Finds the pairing that has the lowest total distance within the limits. A distance is 0 or more,
 // and an infinite one keeps those two samples from being paired.
