@@ -23,7 +23,20 @@ type ScaledRatio = Int where it > ratio_unit
 
 // The clamp changes no verdict, since two lengths under 2^31 have no ratio near either end of it.
 fn PaceChange.scaled_ratio(self) -> ScaledRatio {
+  claim if 1.000001 <= @min_ratio <= 1e6 {
+    (F64(result) / F64(ratio_unit) - @min_ratio).abs() <= 1e-9
+  }
+
   (@min_ratio * F64(ratio_unit)).to_int_clamped(ratio_unit + 1, Int.max_value())
+}
+
+// Whether taking `longer` samples to do what took `shorter` meets both thresholds.
+spec fn PaceChange.is_met(self, longer: Int, shorter: Int) -> Bool {
+  longer - shorter >= @min_shift and longer * ratio_unit >= shorter * @scaled_ratio()
+}
+
+spec fn PaceChange.is_met_either_way(self, a: Int, b: Int) -> Bool {
+  @is_met(a, b) or @is_met(b, a)
 }
 
 // The blocks from start up to end, which aren't alike.
@@ -55,7 +68,7 @@ fn Pace.after(self, block: Stretch) -> Lag { @lag(block.first.end, block.second.
 
 // Returns the first block that's different or the first clear change of pace, from this block on.
 fn next_finding(blocks: [Stretch], from: Size, change: PaceChange) -> Finding? {
-  claim if result is some(found) { from <= found.start and is_true(found, blocks) }
+  claim if result is some(found) { from <= found.start and is_true(found, blocks, change) }
   claim every at in from..(result?.start else blocks.size) { blocks[at].verdict != :different }
 
   for start in from..blocks.size {
@@ -79,13 +92,19 @@ fn next_finding(blocks: [Stretch], from: Size, change: PaceChange) -> Finding? {
 // changes that are far apart aren't reported as one.
 fn Pace.clear_change(self, blocks: [Stretch], start: Size) -> Finding? {
   require start < blocks.size
-  claim if result is some(found) { found.start == start and is_true(found, blocks) }
+  claim if result is some(found) {
+    found.start == start < found.end <= blocks.size
+      and found.verdict == @verdict()
+      and @is_met(blocks[start], blocks[found.end - 1])
+      and every at in start..found.end { blocks[at].verdict != :different }
+  }
 
   opening = @before(blocks[start])
   var peak = opening, end = start
   for at in start..blocks.size {
     invariant start <= end <= at
       and peak == if end == start { opening } else { @after(blocks[end - 1]) }
+    invariant peak.lead >= opening.lead
     invariant every done in start..at { blocks[done].verdict != :different }
 
     if blocks[at].verdict == :different { break }
@@ -103,20 +122,22 @@ fn Pace.clear_change(self, blocks: [Stretch], start: Size) -> Finding? {
 // finds the changes that lose their lead on the way, or don't have enough shift until after its
 // peak.
 fn faint_change(blocks: [Stretch], from: Size, to: Size, change: PaceChange) -> Finding? {
-  require to <= blocks.size
-  proved require every at in from..to { blocks[at].verdict != :different }
+  require from <= to <= blocks.size
+  proved require is_chain(blocks) and every at in from..to { blocks[at].verdict != :different }
+  claim is_steady(blocks, from, result?.start else to, change)
   claim if result is some(found) {
-    from <= found.start and found.end <= to and is_true(found, blocks)
+    from <= found.start and found.end <= to and is_true(found, blocks, change)
   }
 
   (slower, faster) = (change.pace(is_slower: true), change.pace(is_slower: false))
   var slower_starts = List<Size>(), faster_starts = List<Size>()
   for at in from..to {
-    invariant every start in slower_starts { from <= start < at }
-    invariant every start in faster_starts { from <= start < at }
+    invariant slower.has_starts(slower_starts, blocks, from, at)
+    invariant faster.has_starts(faster_starts, blocks, from, at)
+    invariant is_steady(blocks, from, at, change)
 
-    slower.add_start(edit slower_starts, blocks, at)
-    faster.add_start(edit faster_starts, blocks, at)
+    slower.add_start(edit slower_starts, blocks, at, proof_only(from))
+    faster.add_start(edit faster_starts, blocks, at, proof_only(from))
     if slower.change_ending(slower_starts, blocks, at) is some(found) { return found }
     if faster.change_ending(faster_starts, blocks, at) is some(found) { return found }
   }
@@ -126,9 +147,25 @@ fn faint_change(blocks: [Stretch], from: Size, to: Size, change: PaceChange) -> 
 
 // Keeps the blocks at which a change might start, in order of rising shift and falling lead. Any
 // other block has no less of either than one of these, so it would only make a weaker change.
-fn Pace.add_start(self, edit starts: List<Size>, blocks: [Stretch], at: Size) {
+fn Pace.add_start(
+  self,
+  edit starts: List<Size>,
+  blocks: [Stretch],
+  at: Size,
+  from: ProofOnly<Size>,
+) {
+  proved require from <= at < blocks.size
+    and is_chain(blocks)
+    and @has_starts(starts, blocks, from, at)
+  claim @has_starts(starts, blocks, from, at + 1)
+
   lag = @before(blocks[at])
+  spec earlier = starts
   while starts.last() is some(last) and @before(blocks[last]).shift >= lag.shift {
+    invariant starts.size <= earlier.size and every k in 0..starts.size { starts[k] == earlier[k] }
+    invariant every k in starts.size..earlier.size { @is_no_worse(blocks[at], blocks[earlier[k]]) }
+
+    proof later_start_is_no_worse(self, blocks[last], blocks[at])
     _ = starts.pop()
   }
 
@@ -139,6 +176,15 @@ fn Pace.add_start(self, edit starts: List<Size>, blocks: [Stretch], at: Size) {
 // Of the runs that end with this block and have enough shift, the last to start gains the most
 // lead.
 fn Pace.change_ending(self, starts: [Size], blocks: [Stretch], at: Size) -> Finding? {
+  proved require at < blocks.size and @are_in_order(starts, blocks)
+  claim (result is not none) == any start in starts { @is_met(blocks[start], blocks[at]) }
+  claim if result is some(found) {
+    starts.has(found.start)
+      and found.end == at + 1
+      and found.verdict == @verdict()
+      and @is_met(blocks[found.start], blocks[at])
+  }
+
   end = @after(blocks[at])
   count = starts.partition_point(start => end.shift - @before(blocks[start]).shift >= @shift)
   start = try starts[..count].last()

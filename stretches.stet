@@ -38,12 +38,17 @@ pub fn Alignment.stretches(
     (stretch.verdict == :different) == (stretch.max_distance > tolerance)
   }
 
+  claim every stretch in result { has_true_pace(stretch, change) }
+  claim every stretch in result {
+    if stretch.verdict == :alike { hides_no_change(stretch, @pairs, change) }
+  }
+
   claim every at in 1..result.size { result[at - 1].verdict != result[at].verdict }
 
   blocks = @blocks(tolerance)
   var stretches = List<Stretch>(), next: Size = 0
   while next < blocks.size {
-    invariant stands_for(stretches, blocks, next) and not ends_alike(stretches)
+    invariant stands_for(stretches, blocks, next, change) and not ends_alike(stretches)
     decreases blocks.size - next
 
     found = next_finding(blocks, next, change) else {
@@ -52,11 +57,12 @@ pub fn Alignment.stretches(
     }
 
     push_remainder(edit stretches, blocks, next, found.start, change)
-    push_finding(edit stretches, blocks, found)
+    push_finding(edit stretches, blocks, found, proof_only(change))
     next = found.end
   }
 
   proof stretches_are_true(stretches, blocks, self, tolerance)
+  proof alike_stretches_are_steady(stretches, blocks, self, tolerance, change)
   stretches
 }
 
@@ -100,43 +106,64 @@ fn push_remainder(
   change: PaceChange,
 ) {
   proved require is_chain(blocks) and start <= end <= blocks.size
-  proved require stands_for(stretches, blocks, start) and not ends_alike(stretches)
+  proved require stands_for(stretches, blocks, start, change) and not ends_alike(stretches)
   proved require every at in start..end { blocks[at].verdict != :different }
-  claim stands_for(stretches, blocks, end)
+  claim stands_for(stretches, blocks, end, change)
 
   var next = start
   while faint_change(blocks, next, end, change) is some(found) {
     invariant start <= next <= end
-    invariant stands_for(stretches, blocks, next) and not ends_alike(stretches)
+    invariant stands_for(stretches, blocks, next, change) and not ends_alike(stretches)
     decreases end - next
 
-    push_alike(edit stretches, blocks, next, found.start)
-    push_finding(edit stretches, blocks, found)
+    push_alike(edit stretches, blocks, next, found.start, proof_only(change))
+    push_finding(edit stretches, blocks, found, proof_only(change))
     next = found.end
   }
 
-  push_alike(edit stretches, blocks, next, end)
+  push_alike(edit stretches, blocks, next, end, proof_only(change))
 }
 
-fn push_alike(edit stretches: List<Stretch>, blocks: [Stretch], start: Size, end: Size) {
+fn push_alike(
+  edit stretches: List<Stretch>,
+  blocks: [Stretch],
+  start: Size,
+  end: Size,
+  change: ProofOnly<PaceChange>,
+) {
+  proved require is_steady(blocks, start, end, change)
   proved require is_chain(blocks) and start <= end <= blocks.size
-  proved require stands_for(stretches, blocks, start) and not ends_alike(stretches)
+  proved require stands_for(stretches, blocks, start, change) and not ends_alike(stretches)
   proved require every at in start..end { blocks[at].verdict != :different }
-  claim stands_for(stretches, blocks, end)
+  claim stands_for(stretches, blocks, end, change)
 
-  if start < end { stretches.push(joined(blocks, start, end, :alike)) }
+  if start == end { return }
+  next = joined(blocks, start, end, :alike)
+  proof lags_match_lengths(blocks[start], blocks[end - 1], change)
+  prove has_true_pace(next, change)
+  prove is_steady_inside(next, blocks, change)
+  stretches.push(next)
 }
 
-fn push_finding(edit stretches: List<Stretch>, blocks: [Stretch], found: Finding) {
-  proved require is_chain(blocks) and is_true(found, blocks)
-  proved require stands_for(stretches, blocks, found.start)
-  claim stands_for(stretches, blocks, found.end) and not ends_alike(stretches)
+fn push_finding(
+  edit stretches: List<Stretch>,
+  blocks: [Stretch],
+  found: Finding,
+  change: ProofOnly<PaceChange>,
+) {
+  proved require is_chain(blocks) and is_true(found, blocks, change)
+  proved require stands_for(stretches, blocks, found.start, change)
+  claim stands_for(stretches, blocks, found.end, change) and not ends_alike(stretches)
 
   next = joined(blocks, found.start, found.end, found.verdict)
+  proof lags_match_lengths(blocks[found.start], blocks[found.end - 1], change)
+  prove has_true_pace(next, change)
   if edit stretches.last() is some(last) and last.verdict == next.verdict {
     spec earlier = last
     last.absorb(next)
     proof neighbors_join(earlier, next, last, blocks, found.start, found.end)
+    prove has_true_pace(earlier, change)
+    prove has_true_pace(last, change)
   } else {
     stretches.push(next)
   }
@@ -212,4 +239,36 @@ spec fn is_summary(stretch: Stretch, pairs: [Pair], distances: [F64], count: Int
     and any at in 0..count {
       is_inside(stretch.first, pairs[at].first) and distances[at] == stretch.max_distance
     }
+}
+
+// A stretch that's called faster or slower meets both thresholds, and one that's alike doesn't.
+spec fn has_true_pace(stretch: Stretch, change: PaceChange) -> Bool {
+  in_first = stretch.first.end - stretch.first.start
+  in_second = stretch.second.end - stretch.second.start
+  match stretch.verdict {
+    :slower => change.is_met(in_second, in_first)
+    :faster => change.is_met(in_first, in_second)
+    :alike => not change.is_met_either_way(in_first, in_second)
+    :different => true
+  }
+}
+
+// Nor does any run of pairs inside it, among those that keep each sample with all its partners.
+spec fn hides_no_change(stretch: Stretch, pairs: [Pair], change: PaceChange) -> Bool {
+  every last in 0..pairs.size {
+    every first in 0..=last {
+      (from, to) = (pairs[first], pairs[last])
+      if is_inside(stretch.first, from.first)
+          and is_inside(stretch.first, to.first)
+          and can_cut(pairs, first)
+          and can_cut(pairs, last + 1) {
+        not change.is_met_either_way(to.first - from.first + 1, to.second - from.second + 1)
+      }
+    }
+  }
+}
+
+// No sample has partners on both sides of a cut just before this pair.
+spec fn can_cut(pairs: [Pair], at: Int) -> Bool {
+  at <= 0 or at >= pairs.size or not pairing.lingers(pairs[at - 1], pairs[at])
 }

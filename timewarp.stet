@@ -3,7 +3,7 @@
 
 pub module
 
-part markers, stretches, pace, average, proofs/stretches
+part markers, stretches, pace, average, proofs/stretches, proofs/pace
 
 import ./limits { Grid, Length }
 import ./pairing { fits, total_distance }

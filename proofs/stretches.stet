@@ -33,9 +33,18 @@ spec fn are_blocks(blocks: [Stretch], alignment: Alignment, tolerance: F64, coun
     and columns_in(blocks, blocks.size)
       == (if count == 0 { 0 } else { pairs[count - 1].second + 1 })
     and (every block in blocks { is_summary(block, pairs, alignment.distances, count) })
-    and every block in blocks {
+    and (every block in blocks {
       (block.verdict == :different) == (block.max_distance > tolerance)
+    })
+    and every at in 0..count {
+      if can_cut(pairs, at) {
+        any k in 0..blocks.size { starts_at(blocks[k], pairs[at]) }
+      }
     }
+}
+
+spec fn starts_at(block: Stretch, pair: Pair) -> Bool {
+  block.first.start == pair.first and block.second.start == pair.second
 }
 
 // The next pair either starts a block, or extends the last.
@@ -114,19 +123,30 @@ spec fn is_joined(stretch: Stretch, blocks: [Stretch]) -> Bool {
   }
 }
 
-spec fn is_true(found: Finding, blocks: [Stretch]) -> Bool {
+spec fn is_true(found: Finding, blocks: [Stretch], change: PaceChange) -> Bool {
   found.start < found.end <= blocks.size
     and found.verdict != :alike
+    and (found.verdict == :different
+      or change.pace(found.verdict == :slower).is_met(blocks[found.start], blocks[found.end - 1]))
     and every at in found.start..found.end {
       (blocks[at].verdict == :different) == (found.verdict == :different)
     }
 }
 
 // The stretches are made of the first `count` blocks.
-spec fn stands_for(stretches: [Stretch], blocks: [Stretch], count: Int) -> Bool {
+spec fn stands_for(
+  stretches: [Stretch],
+  blocks: [Stretch],
+  count: Int,
+  change: PaceChange,
+) -> Bool {
   0 <= count <= blocks.size
     and covers(stretches, rows_in(blocks, count), columns_in(blocks, count))
     and (every stretch in stretches { is_joined(stretch, blocks) })
+    and (every stretch in stretches { has_true_pace(stretch, change) })
+    and (every stretch in stretches {
+      if stretch.verdict == :alike { is_steady_inside(stretch, blocks, change) }
+    })
     and every at in 1..stretches.size { stretches[at - 1].verdict != stretches[at].verdict }
 }
 
@@ -221,7 +241,8 @@ proof fn stretches_are_true(
   spec distances = alignment.distances
 
   require are_blocks(blocks, alignment, tolerance, pairs.size)
-  require stands_for(stretches, blocks, blocks.size)
+  require covers(stretches, pairing.rows_of(pairs), pairing.columns_of(pairs))
+  require every stretch in stretches { is_joined(stretch, blocks) }
 
   claim every stretch in stretches {
     is_summary(stretch, pairs, distances, pairs.size)
