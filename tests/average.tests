@@ -1,3 +1,4 @@
+import random
 import timewarp { Effort, Limits, align, arithmetic_mean, average, squared_difference }
 
 fn typical(
@@ -65,6 +66,77 @@ test "every sample of every series counts" (values: List<List<u8>>) {
   expect Set.of(result.flat_map(it => it.1.keys())).size == values.sum(samples => samples.size)
   for (_, names) in result { expect Set.of(names.map(name => name.0)).size == values.size }
 }
+
+// A sample's value, and the series and position of each sample that went into it.
+data Traced { value: F64, sources: List<(Int, Int)> }
+
+fn traced_mean(group: [Traced]) -> Traced {
+  Traced {
+    value: arithmetic_mean(group.map(it => it.value)),
+    sources: group.flat_map(it => it.sources),
+  }
+}
+
+// The samples that one series gave to the average run from its first to its last, with none left
+// out or repeated, and keep to the limits.
+fn expect_paired(typical: [Traced], index: Int, size: Int, limits: Limits) {
+  var pairs = List<(Int, Int)>()
+  for row, sample in typical {
+    for (from, column) in sample.sources {
+      if from == index { pairs.push((row, column)) }
+    }
+  }
+
+  expect pairs[0] == (0, 0) and pairs[pairs.size - 1] == (typical.size - 1, size - 1)
+  for at, (row, column) in pairs {
+    expect at == 0
+      or [(row - 1, column - 1), (row - 1, column), (row, column - 1)].has(pairs[at - 1])
+    if limits.max_stretch is some(most) {
+      expect pairs.count(it => it.0 == row) <= most and pairs.count(it => it.1 == column) <= most
+    }
+
+    if limits.max_drift is some(most) {
+      gap = max(row * size - (column + 1) * typical.size, column * typical.size - (row + 1) * size)
+      expect gap < most * min(size, typical.size)
+    }
+  }
+}
+
+test "within limits too, every sample counts, and the average can be paired with each series" (
+  seed: u32,
+) {
+  var rng = random.new(seed)
+  stretches: List<timewarp.Positive?> = [none, 1, 2, 2, 3, 9]
+  drifts: List<Size?> = [none, 0, 1, 3]
+  limits = Limits { max_stretch: stretches[rng.below(6)], max_drift: drifts[rng.below(4)] }
+  effort = Effort { max_starts: 1 + rng.below(3), max_rounds: 1 + rng.below(3) }
+  sizes = List.filled_by(1 + rng.below(4), _ => 1 + rng.below(14))
+  series = List.filled_by(sizes.size, index => List.filled_by(sizes[index], at => {
+    Traced { value: F64(rng.below(5)), sources: [(index, at)] }
+  }))
+
+  most = limits.max_stretch else 14
+  lengths = List
+    .filled_by(14, at => at + 1)
+    .filter(length => sizes.all(size => length <= most * size and size <= most * length))
+  result = average(series, traced_distance, traced_mean, limits, effort) catch e {
+    expect e == :no_common_length and lengths.is_empty()
+    return
+  }
+
+  median = sizes.sorted()[(sizes.size - 1) / 2]
+  expect result.size == lengths.min_by(length => (length - median).abs())
+  for sample in result {
+    expect sample.value == arithmetic_mean(sample.sources.map(it => series[it.0][it.1].value))
+  }
+
+  for index, samples in series {
+    expect_paired(result, index, samples.size, limits)
+    expect align(result, samples, traced_distance, limits).total.is_finite()
+  }
+}
+
+fn traced_distance(a: Traced, b: Traced) -> F64 { squared_difference(a.value, b.value) }
 
 fn spread(samples: [F64], series: [List<F64>], limits: Limits) -> F64 {
   var total = 0.0
