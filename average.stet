@@ -78,7 +78,12 @@ pub fn arithmetic_mean(numbers: [F64]) -> F64 {
   // Going by offsets from the first keeps the mean of equal numbers exact, however large they are.
   var offset = 0.0
   for number in numbers { offset += (number - numbers[0]) / F64(numbers.size) }
-  numbers[0] + offset
+  if (numbers[0] + offset).is_finite() { return numbers[0] + offset }
+
+  // An offset overflows if two huge numbers have opposite signs, though their mean doesn't.
+  var mean = 0.0
+  for number in numbers { mean += number / F64(numbers.size) }
+  mean
 }
 
 // The length nearest the median that can be paired with all of these.

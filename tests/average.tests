@@ -21,6 +21,13 @@ test "copies of a series average to that series" {
   expect typical(List.filled(each(1, 3), series)) == series
 }
 
+test "the mean of huge numbers with opposite signs doesn't overflow" {
+  expect arithmetic_mean([1e308, -1e308]) == 0.0
+  expect arithmetic_mean([-1.6e308, 1.6e308, 1.6e308, 1.6e308]) == 0.8e308
+  expect arithmetic_mean([F64.infinity(), 1.0]) == F64.infinity()
+  expect average([[1e308], [-1e308]], (a, b) => min((a - b).abs(), 1.0), arithmetic_mean) == [0.0]
+}
+
 test "it averages even where that's no nearer than one of the series" {
   expect average([[0.0], [0.0], [3.0]], timewarp.absolute_difference, arithmetic_mean) == [1.0]
 }
