@@ -45,7 +45,11 @@ pub fn average<T: Owned + Copy>(
 ) -> List<T> fails AverageError {
   if series.is_empty() { fail :no_series }
   if series.all(samples => samples.is_empty()) { return [] }
-  length = typical_length(series.map(samples => samples.size), limits) else fail :no_common_length
+  lengths = List.filled_by(series.size, index => {
+    SampleCount.of(series[index].size) else fail AverageError.cannot_align(index, :too_long)
+  })
+
+  length = typical_length(lengths, limits) else fail :no_common_length
 
   // If a bad sample got into a guess, the failure would name whichever series it met first.
   for index, samples in series {
@@ -86,8 +90,12 @@ pub fn arithmetic_mean(numbers: [F64]) -> F64 {
   mean
 }
 
+type SampleCount = Int where 0 <= it <= limits.max_samples
+
 // The length nearest the median that can be paired with all of these.
-fn typical_length(lengths: [Int], limits: Limits) -> Int? {
+fn typical_length(lengths: [SampleCount], limits: Limits) -> Length? {
+  require not lengths.is_empty()
+
   sorted = lengths.sorted()
   (shortest, median, longest) = (sorted[0], sorted[(sorted.size - 1) / 2], sorted[sorted.size - 1])
   if shortest == 0 { return none }

@@ -42,6 +42,18 @@ fn find_faint_changes(length: Size) {
   ensure(slower.all(it => it.first.size() == 6 and it.second.size() == 11), "their lengths")
 }
 
+// Samples that hold nothing take no memory, so a series of them can be longer than the limit.
+data Blank {}
+
+fn refuse_too_long() {
+  series = List.filled_by(2, index => List.filled((1 << 32) + index, Blank {}))
+  _ = timewarp.average(series, (_, _) => 0.0, _ => Blank {}) catch e {
+    return ensure(e == :cannot_align(0, :too_long), "the reason that there's no average")
+  }
+
+  fail Wrong { what: "an average of series that are too long" }
+}
+
 fn main() {
   compare(5_000, Limits {})
   compare(5_000, Limits { max_stretch: Int.max_value() })
@@ -49,6 +61,7 @@ fn main() {
   compare(2_000, Limits { max_stretch: 20 })
   compare(500_000, Limits { max_stretch: 2, max_drift: 25 })
   find_faint_changes(500_000)
+  refuse_too_long()
 
   cycles = List.filled_by(50, slow => sawtooth(500, slow))
   typical = timewarp.average(cycles, absolute_difference, arithmetic_mean)
