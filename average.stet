@@ -43,13 +43,49 @@ pub fn average<T: Owned + Copy>(
   limits: Limits = Limits {},
   effort: Effort = Effort {},
 ) -> List<T> fails AverageError {
+  claim if succeeds { is_average(result, series, mean, limits) }
+  claim if succeeds {
+    every other in series { can_align(result, other, distance, limits) }
+  }
+
+  // It only gives up for the reason that it names.
+  claim (fails :no_series) == series.is_empty()
+  claim if fails :no_common_length {
+    every length: SampleCount {
+      any other in series { not can_pair(length, other.size, limits) }
+    }
+  }
+
+  claim if fails :bad_sample(index, at) {
+    index < series.size
+      and at < series[index].size
+      and not (distance(series[index][at], series[index][at]) >= 0.0)
+  }
+
+  claim if fails :cannot_align(index, reason) {
+    index < series.size
+      and reason != :no_pairing
+      and (reason != :too_long or series[index].size >= 1 << 31)
+  }
+
   if series.is_empty() { fail :no_series }
-  if series.all(samples => samples.is_empty()) { return [] }
+  if series.all(samples => samples.is_empty()) {
+    prove fits(List<Pair>(), 0, 0, limits)
+    prove every other in series { is_gathered(List<List<T>>(), other, limits) }
+    prove are_means(List<T>(), List<List<T>>(), mean)
+    return []
+  }
+
   lengths = List.filled_by(series.size, index => {
     SampleCount.of(series[index].size) else fail AverageError.cannot_align(index, :too_long)
   })
 
   length = typical_length(lengths, limits) else fail :no_common_length
+
+  prove every index, other in series { other.size == lengths[index] }
+  prove every other in series {
+    other.size < 1 << 31 and can_pair(length, other.size, limits)
+  }
 
   // If a bad sample got into a guess, the failure would name whichever series it met first.
   for index, samples in series {
@@ -60,13 +96,21 @@ pub fn average<T: Owned + Copy>(
 
   var indexes = List.filled_by(series.size, index => index)
   indexes.sort_by(index => (series[index].size - length).abs())
-  starts = indexes.first_items(effort.max_starts)
-    .map(index => assess(resampled(series[index], length), series, distance, mean, limits))
-  start = starts.min_by(guess => guess.total) else panic("there's at least one start")
+  var start = assess(resampled(series[indexes[0]], length), series, distance, mean, limits)
+  for index in indexes[1..].first_items(effort.max_starts - 1) {
+    invariant start.refined.size == length and is_average(start.refined, series, mean, limits)
+
+    guess = assess(resampled(series[index], length), series, distance, mean, limits)
+    if guess.total < start.total { start = guess }
+  }
 
   // The first round is always kept, or the answer could be just one of the series.
   var best = assess(start.refined, series, distance, mean, limits)
   for _ in 1..effort.max_rounds {
+    invariant best.samples.size == length and is_average(best.samples, series, mean, limits)
+    invariant every other in series { can_align(best.samples, other, distance, limits) }
+    invariant best.refined.size == length and is_average(best.refined, series, mean, limits)
+
     next = assess(best.refined, series, distance, mean, limits)
     if next.total >= best.total { break }
     best = next
@@ -95,9 +139,26 @@ type SampleCount = Int where 0 <= it <= limits.max_samples
 // The length nearest the median that can be paired with all of these.
 fn typical_length(lengths: [SampleCount], limits: Limits) -> Length? {
   require not lengths.is_empty()
+  claim if result is some(length) {
+    every other in lengths { can_pair(length, other, limits) }
+  } else {
+    lengths.all(other => other == 0) or every length: SampleCount {
+      any other in lengths { not can_pair(length, other, limits) }
+    }
+  }
 
   sorted = lengths.sorted()
   (shortest, median, longest) = (sorted[0], sorted[(sorted.size - 1) / 2], sorted[sorted.size - 1])
+  prove lengths.has(shortest) and lengths.has(longest)
+  prove every other in lengths { shortest <= other <= longest }
+  prove every length: SampleCount {
+    every other in lengths {
+      can_pair(length, other, limits) == are_near(length, other, limits)
+    }
+  } by {
+    pairing_needs_near_lengths(length, other, limits)
+  }
+
   if shortest == 0 { return none }
 
   most = min(limits.max_stretch else longest, longest)
@@ -120,12 +181,109 @@ fn assess<T: Owned + Copy>(
   mean: pure fn([T]) -> T,
   limits: Limits,
 ) -> Guess<T> fails AverageError {
-  var partners = List.filled(samples.size, List<T>()), total = 0.0
-  for index, other in series {
-    alignment = align(samples, other, distance, limits) catch e { fail :cannot_align(index, e) }
-    total += alignment.total
-    for pair in alignment.pairs { partners[pair.first].push(other[pair.second]) }
+  proved require not series.is_empty() and samples.size < 1 << 31
+  proved require every other in series {
+    other.size < 1 << 31 and can_pair(samples.size, other.size, limits)
   }
 
-  Guess { samples, total, refined: partners.map(group => mean(group)) }
+  claim if succeeds {
+    identical(result.samples, samples) and result.refined.size == samples.size
+  }
+
+  claim if succeeds { is_average(result.refined, series, mean, limits) }
+  claim if succeeds {
+    every other in series { can_align(samples, other, distance, limits) }
+  }
+
+  claim if fails {
+    fails :cannot_align(index, reason)
+      and index < series.size
+      and reason != :no_pairing
+      and reason != :too_long
+  }
+
+  var partners = List.filled(samples.size, List<T>()), total = 0.0
+  for index, other in series {
+    invariant partners.size == samples.size
+    invariant every done in 0..index { can_align(samples, series[done], distance, limits) }
+    invariant every done in 0..index { is_gathered(partners, series[done], limits) }
+    invariant index == 0 or every group in partners { not group.is_empty() }
+
+    alignment = align(samples, other, distance, limits) catch e { fail :cannot_align(index, e) }
+    total += alignment.total
+    spec earlier = partners
+    proof pairing.steps_go_forward(alignment.pairs, samples.size, other.size)
+    for at, pair in alignment.pairs {
+      invariant has_grown(partners, earlier)
+      invariant has_partners_of(partners, other, alignment.pairs[..at])
+
+      partners[pair.first].push(other[pair.second])
+    }
+
+    prove is_gathered(partners, other, limits)
+    prove every done in 0..index {
+      every pairs: List<Pair> {
+        if has_partners_of(earlier, series[done], pairs) {
+          has_partners_of(partners, series[done], pairs)
+        }
+      }
+    }
+  }
+
+  refined = partners.map(group => mean(group))
+  prove are_means(refined, partners, mean)
+  Guess { samples, total, refined }
+}
+
+// The claims above are written in terms of these definitions, which are never compiled.
+
+// Some pairing of the two fits the limits, and has a finite total.
+spec fn can_align<T: Owned + Copy>(
+  first: [T],
+  second: [T],
+  distance: pure fn(T, T) -> F64,
+  limits: Limits,
+) -> Bool {
+  any pairs: List<Pair> {
+    fits(pairs, first.size, second.size, limits)
+      and total_distance(pairs, (i, j) => apart(first, second, distance, i, j)) < F64.infinity()
+  }
+}
+
+// Each of the typical samples is the mean of a group, and every series is shared out among those
+// groups.
+spec fn is_average<T: Owned + Copy>(
+  typical: [T],
+  series: [List<T>],
+  mean: pure fn([T]) -> T,
+  limits: Limits,
+) -> Bool {
+  any groups: List<List<T>> {
+    are_means(typical, groups, mean)
+      and every other in series { is_gathered(groups, other, limits) }
+  }
+}
+
+spec fn are_means<T: Owned + Copy>(
+  typical: [T],
+  groups: [List<T>],
+  mean: pure fn([T]) -> T,
+) -> Bool {
+  groups.size == typical.size
+    and every at, group in groups { not group.is_empty() and identical(typical[at], mean(group)) }
+}
+
+// By some pairing that fits the limits, each sample is in the groups that it's paired with.
+spec fn is_gathered<T: Owned + Copy>(groups: [List<T>], samples: [T], limits: Limits) -> Bool {
+  any pairs: List<Pair> {
+    fits(pairs, groups.size, samples.size, limits) and has_partners_of(groups, samples, pairs)
+  }
+}
+
+spec fn has_partners_of<T: Owned + Copy>(groups: [List<T>], samples: [T], pairs: [Pair]) -> Bool {
+  every pair in pairs {
+    pair.first < groups.size
+      and pair.second < samples.size
+      and any member in groups[pair.first] { identical(member, samples[pair.second]) }
+  }
 }

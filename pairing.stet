@@ -94,6 +94,11 @@ pub spec fn fits(pairs: [Pair], rows: Int, columns: Int, limits: Limits) -> Bool
   is_pairing(pairs, rows, columns) and obeys(pairs, rows, columns, limits)
 }
 
+// Whether any pairing of two series with these lengths fits the limits.
+pub spec fn can_pair(rows: Int, columns: Int, limits: Limits) -> Bool {
+  any pairs: List<Pair> { fits(pairs, rows, columns, limits) }
+}
+
 // The sum of the pairs' distances, added up from the first in floating point.
 pub spec fn total_distance(pairs: [Pair], distance: pure fn(Int, Int) -> F64) -> F64 {
   last = pairs.last() else return 0.0

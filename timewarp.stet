@@ -3,10 +3,10 @@
 
 pub module
 
-part markers, stretches, pace, average, proofs/stretches, proofs/pace
+part markers, stretches, pace, average, proofs/stretches, proofs/pace, proofs/average
 
 import ./limits { Grid, Length }
-import ./pairing { fits, total_distance }
+import ./pairing { can_pair, fits, total_distance }
 import ./proofs/lengths
 import ./search
 
@@ -45,6 +45,7 @@ pub fn align<A, B>(
   limits: Limits = Limits {},
 ) -> Alignment fails AlignError {
   claim if succeeds { fits(result.pairs, first.size, second.size, limits) }
+  claim if succeeds { result.total < F64.infinity() }
   claim if succeeds {
     identical(
       result.total,
