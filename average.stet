@@ -43,6 +43,8 @@ pub fn average<T: Owned + Copy>(
   limits: Limits = Limits {},
   effort: Effort = Effort {},
 ) -> List<T> fails AverageError {
+  claim never panics
+  claim terminates
   claim if succeeds { is_average(result, series, mean, limits) }
   claim if succeeds {
     every other in series { can_align(result, other, distance, limits) }
@@ -122,6 +124,8 @@ pub fn average<T: Owned + Copy>(
 // The usual mean of some numbers.
 pub fn arithmetic_mean(numbers: [F64]) -> F64 {
   require not numbers.is_empty()
+  claim never panics
+  claim terminates
 
   // Going by offsets from the first keeps the mean of equal numbers exact, however large they are.
   var offset = 0.0
@@ -167,7 +171,9 @@ fn typical_length(lengths: [SampleCount], limits: Limits) -> Length? {
 }
 
 // Stretches or shrinks a series evenly, by repeating or leaving out samples.
-fn resampled<T: Owned + Copy>(samples: [T], length: Size) -> List<T> {
+fn resampled<T: Owned + Copy>(samples: [T], length: Length) -> List<T> {
+  require 1 <= samples.size <= limits.max_samples
+
   List.filled_by(length, at => samples[at * samples.size / length])
 }
 

@@ -12,6 +12,8 @@ NoSuchSample is Shown {
 // Carries positions in the first series to the second. They needn't be sorted, and the answers are
 // listed as the markers were. A sample that has several partners is carried to the middle one.
 pub fn Alignment.carry_to_second(self, markers: [Int]) -> List<Int> fails NoSuchSample {
+  claim never panics
+  claim terminates
   claim succeeds == markers.all(marker => @pairs.any(pair => pair.first == marker))
   claim if succeeds { keeps_order(markers, result) }
   claim if succeeds {
@@ -24,12 +26,13 @@ pub fn Alignment.carry_to_second(self, markers: [Int]) -> List<Int> fails NoSuch
     every at, marker in markers { is_middle(@pairs, true, marker, result[at]) }
   }
 
-  proof pairing.partners_are_consecutive(@pairs)
-  markers.map(marker => @pairs[middle_pair(@pairs, marker, pair => pair.first)].second)
+  markers.map(marker => @middle_partner(marker, is_in_first: true))
 }
 
 // The same, from the second series to the first.
 pub fn Alignment.carry_to_first(self, markers: [Int]) -> List<Int> fails NoSuchSample {
+  claim never panics
+  claim terminates
   claim succeeds == markers.all(marker => @pairs.any(pair => pair.second == marker))
   claim if succeeds { keeps_order(markers, result) }
   claim if succeeds {
@@ -42,8 +45,7 @@ pub fn Alignment.carry_to_first(self, markers: [Int]) -> List<Int> fails NoSuchS
     every at, marker in markers { is_middle(@pairs, false, marker, result[at]) }
   }
 
-  proof pairing.partners_are_consecutive(@pairs)
-  markers.map(marker => @pairs[middle_pair(@pairs, marker, pair => pair.second)].first)
+  markers.map(marker => @middle_partner(marker, is_in_first: false))
 }
 
 spec fn keeps_order(markers: [Int], carried: [Int]) -> Bool {
@@ -72,14 +74,42 @@ spec fn has_partners(pairs: [Pair], is_in_first: Bool, marker: Int, low: Int, hi
     }
 }
 
+// A pair's position in the marker's series, and its position in the other.
 spec fn sides(pair: Pair, is_in_first: Bool) -> (Int, Int) {
   if is_in_first { (pair.first, pair.second) } else { (pair.second, pair.first) }
 }
 
-// Finds the middle one of the pairs that have this position, or the earlier of the middle two.
-fn middle_pair(pairs: [Pair], marker: Int, position: fn(Pair) -> Int) -> Size fails NoSuchSample {
-  start = pairs.partition_point(pair => position(pair) < marker)
-  end = pairs.partition_point(pair => position(pair) <= marker)
+fn position(pair: Pair, is_in_first: Bool) -> Int {
+  if is_in_first { pair.first } else { pair.second }
+}
+
+// Finds the middle one of a sample's partners, or the earlier of the middle two.
+fn Alignment.middle_partner(self, marker: Int, is_in_first: Bool) -> Int fails NoSuchSample {
+  claim succeeds == @pairs.any(pair => sides(pair, is_in_first).0 == marker)
+  claim if succeeds {
+    @pairs.any(pair => sides(pair, is_in_first) == (marker, result))
+  }
+
+  claim if succeeds { is_middle(@pairs, is_in_first, marker, result) }
+
+  start = @pairs.partition_point(pair => position(pair, is_in_first) < marker)
+  end = @pairs.partition_point(pair => position(pair, is_in_first) <= marker)
+  prove every at, pair in @pairs {
+    (sides(pair, is_in_first).0 == marker) == (start <= at < end)
+  }
+
   if start == end { fail NoSuchSample { marker } }
-  (start + end - 1) / 2
+
+  proof pairing.partners_are_consecutive(@pairs)
+  spec earliest = sides(@pairs[start], is_in_first).1
+  prove every at in start..end { sides(@pairs[at], is_in_first).1 == earliest + at - start }
+  prove every low: Int {
+    every high: Int {
+      if has_partners(@pairs, is_in_first, marker, low, high) {
+        low == earliest and high == sides(@pairs[end - 1], is_in_first).1
+      }
+    }
+  }
+
+  position(@pairs[(start + end - 1) / 2], not is_in_first)
 }

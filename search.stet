@@ -42,6 +42,8 @@ const no_way = Way { cost: F64.infinity(), length: 1 }
 // Goes one cell further, by lingering or by starting a new block after a pairing that cost
 // `before`. A tie starts a new block, so that nothing is stretched for no gain.
 fn Way.advanced(self, before: F64, distance: F64) -> Way {
+  proved require @is_short()
+
   if @cost < before {
     Way { cost: @cost + distance, length: @length + 1 }
   } else {
@@ -56,6 +58,7 @@ data Lane { cheapest: Way = no_way, shorter: List<Way> = [] }
 
 fn Lane.advance(edit self, max_stretch: Positive?, before: F64, distance: F64) {
   proved require @shorter.size < (max_stretch else 1)
+  proved require @cheapest.is_short() and every way in @shorter { way.is_short() }
   claim @shorter.size < (max_stretch else 1)
   claim if max_stretch is some(most) {
     every n in 0..most {
@@ -85,7 +88,7 @@ fn Lane.advance(edit self, max_stretch: Positive?, before: F64, distance: F64) {
 }
 
 // The lowest totals of the pairings that end in one row, from column `start` on.
-data Totals { start: Int, costs: List<F64> }
+data Totals { start: Int, costs: List<F64> } where -1 <= start <= limits.max_samples
 
 fn Totals.at(self, column: Int) -> F64 {
   if @start <= column < @start + @costs.size { @costs[column - @start] } else { F64.infinity() }
@@ -128,6 +131,7 @@ pub fn cheapest_pairing(grid: Grid, distance: pure fn(Int, Int) -> F64) -> (List
 }
 
 fn stretches_at_most(grid: Grid, pairs: [Pair], most: Positive) -> Bool {
+  proved require every pair in pairs { pair.first < grid.rows and pair.second < grid.columns }
   claim if result {
     every pair in pairs {
       in_row(pairs, pair.first) <= most and in_column(pairs, pair.second) <= most
@@ -191,7 +195,8 @@ fn search_row(
   above: Totals,
   edit columns: [Lane],
 ) -> (Totals, Blocks) fails AlignError {
-  proved require row < grid.rows and has_searched(grid, distance, row - 1, above, columns)
+  require row < grid.rows, columns.size == grid.columns
+  proved require has_searched(grid, distance, row - 1, above, columns)
   claim if succeeds { has_searched(grid, distance, row, result.0, columns) }
   claim if succeeds { has_blocks(grid, distance, row, result.1) }
   claim if succeeds {

@@ -28,6 +28,8 @@ pub fn Alignment.stretches(
   tolerance: Tolerance,
   change: PaceChange = PaceChange {},
 ) -> List<Stretch> {
+  claim never panics
+  claim terminates
   claim covers(result, pairing.rows_of(@pairs), pairing.columns_of(@pairs))
   claim every at, pair in @pairs {
     if @distances[at] > tolerance { is_flagged(result, pair) }
@@ -191,6 +193,8 @@ fn joined(blocks: [Stretch], start: Size, end: Size, verdict: Verdict) -> Stretc
 
 // Extends a stretch to the end of a later one.
 fn Stretch.absorb(edit self, later: Stretch) {
+  proved require @first.start <= later.first.end and @second.start <= later.second.end
+
   if later.verdict == :different { @verdict = :different }
   @first = Span { start: @first.start, end: later.first.end }
   @second = Span { start: @second.start, end: later.second.end }

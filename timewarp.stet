@@ -44,6 +44,8 @@ pub fn align<A, B>(
   distance: pure fn(A, B) -> F64,
   limits: Limits = Limits {},
 ) -> Alignment fails AlignError {
+  claim never panics
+  claim terminates
   claim if succeeds { fits(result.pairs, first.size, second.size, limits) }
   claim if succeeds { result.total < F64.infinity() }
   claim if succeeds {

@@ -29,7 +29,7 @@ pub spec fn route(
 ) -> Route {
   decreases (max(row + column + 2, 0), 0)
   claim result.cost >= 0.0 and result.length >= 1
-  claim result.length <= max(if is_down { row } else { column }, 0) + 2
+  claim result.length <= max(if is_down { row } else { column }, 0) + 1
 
   if most < 1 or not grid.is_open(row, column) { return no_route() }
   apart = distance(row, column)

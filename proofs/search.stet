@@ -9,6 +9,9 @@ spec fn Lane.within(self, most: Int) -> Way {
   if most < 1 { no_way } else if most <= @shorter.size { @shorter[most - 1] } else { @cheapest }
 }
 
+// A block can't be longer than a series, so its length has room to grow.
+spec fn Way.is_short(self) -> Bool { @length <= limits.max_samples + 2 }
+
 spec fn follows(next: Way, way: Way, before: F64, distance: F64) -> Bool {
   if way.cost < before {
     identical(next.cost, way.cost + distance) and next.length == way.length + 1
