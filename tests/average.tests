@@ -1,5 +1,7 @@
 import random
-import timewarp { Effort, Limits, align, arithmetic_mean, average, squared_difference }
+import timewarp {
+  Effort, Limits, absolute_difference, align, arithmetic_mean, average, squared_difference,
+}
 
 fn typical(
   series: [List<F64>],
@@ -29,13 +31,18 @@ test "the mean of huge numbers with opposite signs doesn't overflow" {
 }
 
 test "it averages even where that's no nearer than one of the series" {
-  expect average([[0.0], [0.0], [3.0]], timewarp.absolute_difference, arithmetic_mean) == [1.0]
+  expect average([[0.0], [0.0], [3.0]], absolute_difference, arithmetic_mean) == [1.0]
 }
 
 test "an odd recording isn't taken as the start" {
   series: List<List<F64>> = [[0.0, 0.0, 0.0, 0.0], [0.0, 6.0, 0.0, 0.0], [0.0, 0.0, 6.0, 0.0]]
   expect typical(series) == [0.0, 4.0, 0.0, 0.0]
   expect typical(series, effort: Effort { max_starts: 1 }) == [0.0, 2.0, 2.0, 0.0]
+}
+
+test "the series nearest the typical length is the first start" {
+  series: List<List<F64>> = [List.filled(5, 0.0), [0.0, 6.0, 0.0, 0.0], [0.0, 6.0, 0.0]]
+  expect typical(series, effort: Effort { max_starts: 1, max_rounds: 1 }) == [0.0, 4.0, 0.0, 0.0]
 }
 
 test "the length is the median, or the nearest that the limits allow" {
@@ -164,4 +171,24 @@ test "the average is as near to the series as any of them is, and rounds help" (
 
   // The mean is rounded, so it can miss the best value by a little.
   for samples in series { expect rough <= spread(samples, series, limits) + 1e-6 }
+}
+
+// A mean doesn't minimize absolute differences, so with those a round can make the guess worse.
+test "a later round is kept if it helps, and only then" {
+  var rng = random.new(1), helped = 0
+  for _ in 0..50 {
+    series = List.filled_by(4, _ => List.filled_by(8, _ => F64(rng.below(10))))
+    var totals = List<F64>()
+    for max_rounds in 1..=4 {
+      result = average(series, absolute_difference, arithmetic_mean, effort: Effort { max_rounds })
+      var total = 0.0
+      for other in series { total += align(result, other, absolute_difference).total }
+      totals.push(total)
+    }
+
+    expect totals.reversed().is_sorted()
+    if totals[3] < totals[0] { helped += 1 }
+  }
+
+  expect helped > 0
 }
