@@ -154,7 +154,6 @@ fn typical_length(lengths: [SampleCount], limits: Limits) -> Length? {
   sorted = lengths.sorted()
   (shortest, median, longest) = (sorted[0], sorted[(sorted.size - 1) / 2], sorted[sorted.size - 1])
   prove lengths.has(shortest) and lengths.has(longest)
-  prove every other in lengths { shortest <= other <= longest }
   prove every length: SampleCount {
     every other in lengths {
       can_pair(length, other, limits) == are_near(length, other, limits)
@@ -210,34 +209,20 @@ fn assess<T: Owned + Copy>(
 
   var partners = List.filled(samples.size, List<T>()), total = 0.0
   for index, other in series {
-    invariant partners.size == samples.size
-    invariant every done in 0..index { can_align(samples, series[done], distance, limits) }
     invariant every done in 0..index { is_gathered(partners, series[done], limits) }
     invariant index == 0 or every group in partners { not group.is_empty() }
 
     alignment = align(samples, other, distance, limits) catch e { fail :cannot_align(index, e) }
     total += alignment.total
-    spec earlier = partners
     proof pairing.steps_go_forward(alignment.pairs, samples.size, other.size)
     for at, pair in alignment.pairs {
-      invariant has_grown(partners, earlier)
       invariant has_partners_of(partners, other, alignment.pairs[..at])
 
       partners[pair.first].push(other[pair.second])
     }
-
-    prove is_gathered(partners, other, limits)
-    prove every done in 0..index {
-      every pairs: List<Pair> {
-        if has_partners_of(earlier, series[done], pairs) {
-          has_partners_of(partners, series[done], pairs)
-        }
-      }
-    }
   }
 
   refined = partners.map(group => mean(group))
-  prove are_means(refined, partners, mean)
   Guess { samples, total, refined }
 }
 

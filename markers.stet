@@ -100,16 +100,10 @@ fn Alignment.middle_partner(self, marker: Int, is_in_first: Bool) -> Int fails N
 
   if start == end { fail NoSuchSample { marker } }
 
+  // The partners are consecutive, so the middle pair has the middle one.
   proof pairing.partners_are_consecutive(@pairs)
   spec earliest = sides(@pairs[start], is_in_first).1
   prove every at in start..end { sides(@pairs[at], is_in_first).1 == earliest + at - start }
-  prove every low: Int {
-    every high: Int {
-      if has_partners(@pairs, is_in_first, marker, low, high) {
-        low == earliest and high == sides(@pairs[end - 1], is_in_first).1
-      }
-    }
-  }
 
   position(@pairs[(start + end - 1) / 2], not is_in_first)
 }

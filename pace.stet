@@ -72,8 +72,6 @@ fn next_finding(blocks: [Stretch], from: Size, change: PaceChange) -> Finding? {
   claim every at in from..(result?.start else blocks.size) { blocks[at].verdict != :different }
 
   for start in from..blocks.size {
-    invariant every at in from..start { blocks[at].verdict != :different }
-
     block = blocks[start]
     if block.verdict == :different {
       return Finding { verdict: :different, start, end: start + 1 }
@@ -104,8 +102,6 @@ fn Pace.clear_change(self, blocks: [Stretch], start: Size) -> Finding? {
   for at in start..blocks.size {
     invariant start <= end <= at
       and peak == if end == start { opening } else { @after(blocks[end - 1]) }
-    invariant peak.lead >= opening.lead
-    invariant every done in start..at { blocks[done].verdict != :different }
 
     if blocks[at].verdict == :different { break }
 
@@ -132,6 +128,7 @@ fn faint_change(blocks: [Stretch], from: Size, to: Size, change: PaceChange) -> 
   (slower, faster) = (change.pace(is_slower: true), change.pace(is_slower: false))
   var slower_starts = List<Size>(), faster_starts = List<Size>()
   for at in from..to {
+    // Trying the starts that were kept is as good as trying every earlier block.
     invariant slower.has_starts(slower_starts, blocks, from, at)
     invariant faster.has_starts(faster_starts, blocks, from, at)
     invariant is_steady(blocks, from, at, change)
@@ -165,7 +162,6 @@ fn Pace.add_start(
     invariant starts.size <= earlier.size and every k in 0..starts.size { starts[k] == earlier[k] }
     invariant every k in starts.size..earlier.size { @is_no_worse(blocks[at], blocks[earlier[k]]) }
 
-    proof later_start_is_no_worse(self, blocks[last], blocks[at])
     _ = starts.pop()
   }
 

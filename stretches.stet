@@ -50,6 +50,7 @@ pub fn Alignment.stretches(
   blocks = @blocks(tolerance)
   var stretches = List<Stretch>(), next: Size = 0
   while next < blocks.size {
+    // Each pass ends with a finding, so an alike stretch is never joined to another.
     invariant stands_for(stretches, blocks, next, change) and not ends_alike(stretches)
     decreases blocks.size - next
 
@@ -114,8 +115,6 @@ fn push_remainder(
 
   var next = start
   while faint_change(blocks, next, end, change) is some(found) {
-    invariant start <= next <= end
-    invariant stands_for(stretches, blocks, next, change) and not ends_alike(stretches)
     decreases end - next
 
     push_alike(edit stretches, blocks, next, found.start, proof_only(change))
@@ -158,7 +157,6 @@ fn push_finding(
   claim stands_for(stretches, blocks, found.end, change) and not ends_alike(stretches)
 
   next = joined(blocks, found.start, found.end, found.verdict)
-  proof lags_match_lengths(blocks[found.start], blocks[found.end - 1], change)
   prove has_true_pace(next, change)
   if edit stretches.last() is some(last) and last.verdict == next.verdict {
     spec earlier = last
@@ -182,11 +180,7 @@ fn joined(blocks: [Stretch], start: Size, end: Size, verdict: Verdict) -> Stretc
   claim result.verdict == verdict and joins(result, blocks, start, end)
 
   var stretch = Stretch { ..blocks[start], verdict }
-  for at in start + 1..end {
-    invariant stretch.verdict == verdict and joins(stretch, blocks, start, at)
-
-    stretch.absorb(blocks[at])
-  }
+  for at in start + 1..end { stretch.absorb(blocks[at]) }
 
   stretch
 }

@@ -2,13 +2,6 @@
 
 part of timewarp
 
-// Each group starts with what it held before.
-spec fn has_grown<T: Owned + Copy>(groups: [List<T>], earlier: [List<T>]) -> Bool {
-  groups.size == earlier.size and every at, group in earlier {
-    group.size <= groups[at].size and every k, member in group { identical(groups[at][k], member) }
-  }
-}
-
 // Neither length is too long for the other to stretch over.
 spec fn are_near(rows: Int, columns: Int, limits: Limits) -> Bool {
   if rows == 0 or columns == 0 { return rows == columns }

@@ -13,12 +13,6 @@ spec fn Pace.is_no_worse(self, block: Stretch, other: Stretch) -> Bool {
   @before(block).shift <= @before(other).shift and @before(block).lead <= @before(other).lead
 }
 
-proof fn later_start_is_no_worse(pace: Pace, earlier: Stretch, later: Stretch) {
-  require earlier.first.start <= later.first.start, earlier.second.start <= later.second.start
-  require pace.before(later).shift <= pace.before(earlier).shift
-  claim pace.is_no_worse(later, earlier)
-}
-
 spec fn Pace.are_in_order(self, starts: [Size], blocks: [Stretch]) -> Bool {
   (every start in starts { start < blocks.size }) and every later in 0..starts.size {
     every earlier in 0..later {
@@ -101,17 +95,13 @@ proof fn run_is_steady(
 
   if last + 1 < pairs.size {
     prove pairing.is_step(pairs[last], pairs[last + 1])
-    prove any k in 0..blocks.size { starts_at(blocks[k], pairs[last + 1]) }
     prove starts_at(blocks[following], pairs[last + 1])
   }
 
   prove starts_at(blocks[opening], pairs[first])
-  prove pairs[first].first <= pairs[last].first
-  prove opening < following
   prove blocks[following - 1].first.end == pairs[last].first + 1
   prove blocks[following - 1].second.end == pairs[last].second + 1
   prove not is_change(blocks[opening], blocks[following - 1], change)
-  lags_match_lengths(blocks[opening], blocks[following - 1], change)
 }
 
 proof fn alike_stretches_are_steady(

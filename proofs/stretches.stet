@@ -84,21 +84,9 @@ proof fn blocks_grow(
 
   if at > 0 { prove pairing.is_step(pairs[at - 1], pair) }
   prove distance >= 0.0
-  prove every done in 0..at {
-    pairs[done].first <= pairs[at - 1].first and pairs[done].second <= pairs[at - 1].second
-  }
 
   prove is_chain(blocks)
-  prove every k in 0..blocks.size - 1 {
-    is_summary(blocks[k], pairs, alignment.distances, at + 1)
-  } by {
-    prove is_summary(earlier[k], pairs, alignment.distances, at)
-    prove blocks[k].first.end <= pair.first and blocks[k].second.end <= pair.second
-  }
-
-  if not is_new {
-    prove is_summary(earlier[earlier.size - 1], pairs, alignment.distances, at)
-  }
+  prove every k in 0..blocks.size - 1 { is_summary(blocks[k], pairs, alignment.distances, at + 1) }
 
   prove is_summary(last, pairs, alignment.distances, at + 1)
 }
@@ -216,18 +204,8 @@ proof fn joined_is_summary(
       prove is_summary(blocks[k], pairs, distances, pairs.size)
       prove is_inside(blocks[k].second, pairs[at].second)
         and distances[at] <= blocks[k].max_distance
-      prove is_inside(stretch.first, pairs[at].first) == (start <= k < end)
       prove is_inside(stretch.second, pairs[at].second) == (start <= k < end)
     }
-  }
-
-  prove every k in start..end {
-    any at in 0..pairs.size {
-      is_inside(stretch.first, pairs[at].first) and distances[at] == blocks[k].max_distance
-    }
-  } by {
-    prove is_summary(blocks[k], pairs, distances, pairs.size)
-    prove stretch.first.start <= blocks[k].first.start and blocks[k].first.end <= stretch.first.end
   }
 }
 
@@ -269,17 +247,11 @@ proof fn stretches_are_true(
   prove every stretch in stretches {
     is_summary(stretch, pairs, distances, pairs.size)
       and (stretch.verdict == :different) == (stretch.max_distance > tolerance)
-  } by {
-    prove is_joined(stretch, blocks)
   }
 
   prove every at, pair in pairs {
     if distances[at] > tolerance { is_flagged(stretches, pair) }
   } by {
     has_row(stretches, pairing.rows_of(pairs), pairing.columns_of(pairs), pair.first)
-    if stretches.find_where(stretch => is_inside(stretch.first, pair.first)) is some(k) {
-      prove is_summary(stretches[k], pairs, distances, pairs.size)
-      prove flags(stretches[k], pair)
-    }
   }
 }

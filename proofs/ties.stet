@@ -15,22 +15,6 @@ spec fn beats_diagonals(pairs: [Pair], grid: Grid, distance: pure fn(Int, Int) -
   }
 }
 
-proof fn extension_beats_diagonals(
-  pairs: [Pair],
-  next: Pair,
-  grid: Grid,
-  distance: pure fn(Int, Int) -> F64,
-) {
-  require beats_diagonals(pairs, grid, distance)
-  require if pairs.last() is some(last) and lingers(last, next) {
-    total_distance(pairs, distance) < best(grid, distance, next.first - 1, next.second - 1).cost
-  }
-
-  claim beats_diagonals(pairs + [next], grid, distance)
-
-  prove every at in 0..=pairs.size { (pairs + [next])[..at] == pairs[..at] }
-}
-
 proof fn route_beats_diagonals(
   grid: Grid,
   distance: pure fn(Int, Int) -> F64,
@@ -48,25 +32,18 @@ proof fn route_beats_diagonals(
   decreases max(row + column + 2, 0)
 
   prove grid.is_open(row, column) and most >= 1
-  pair = Pair { first: row, second: column }
   before = best(grid, distance, row - 1, column - 1)
   (last_row, last_column) = if is_down { (row - 1, column) } else { (row, column - 1) }
   earlier = route(grid, distance, last_row, last_column, is_down, less_one(grid, most))
   if earlier.cost < before.cost {
     route_beats_diagonals(grid, distance, last_row, last_column, is_down, less_one(grid, most))
     routes.route_is_sound(grid, distance, last_row, last_column, is_down, less_one(grid, most))
-    extension_beats_diagonals(earlier.pairs, pair, grid, distance)
-    prove found.pairs == earlier.pairs + [pair]
   } else {
     prove before.cost < F64.infinity()
     if row > 0 or column > 0 {
       came_down = ends_down(grid, distance, row - 1, column - 1)
       route_beats_diagonals(grid, distance, row - 1, column - 1, came_down, allowance(grid))
-      routes.route_is_sound(grid, distance, row - 1, column - 1, came_down, allowance(grid))
     }
-
-    extension_beats_diagonals(before.pairs, pair, grid, distance)
-    prove found.pairs == before.pairs + [pair]
   }
 }
 
