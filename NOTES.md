@@ -19,7 +19,9 @@
 5. My markers keep their order, and each lands on a sample that it was paired with.
 6. Every sample is in exactly one stretch. No real difference is hidden, and a stretch that's called
    different, faster or slower really is. No part of an `alike` stretch is a change of pace.
-7. Every sample of every series counts toward the average.
+7. Every sample of every series counts toward the average, which can be paired with each of them
+   within my limits. My `mean` is never given an empty list.
+8. No data makes the package panic or run forever.
 
 ## Other rules
 - Two empty series have an empty pairing. An empty series and another have none.
@@ -36,5 +38,6 @@
 - `min_ratio` is rounded down to a multiple of 2^-32, so 55 samples against 50 reach a ratio of 1.1.
 - Of two middle lengths, the average has the shorter. A series that lingers adds each of those samples
   to the mean.
-- `average` fails, and leaves nothing out, if it's given no series, a bad sample, or lengths that no
-  one series could be paired with, or if any series can't be aligned with one of its guesses.
+- `average` fails, and leaves nothing out, if it's given no series, a bad sample, a series that's
+  too long or lengths that no one series could be paired with, or if any series can't be aligned with
+  one of its guesses.

@@ -49,7 +49,7 @@ An infinite distance keeps those two from being paired. Positions count from 0.
 | `Limits.max_stretch` | none | No sample is paired with more than this many. Set it for noisy data, or flat parts will warp to fit their noise. |
 | `Limits.max_drift` | none | How far the pairing may stray from an even stretch of one series over the other, in samples of the longer. Set it for long series. |
 | `tolerance` | | Paired samples that are further apart than this are `different`, whatever the pace. |
-| `PaceChange.min_ratio`, `min_shift` | 1.25, 5 | A stretch is faster or slower only if one series takes this many times as long, and this many samples more. |
+| `PaceChange.min_ratio`, `min_shift` | 1.25, 5 | A stretch is faster or slower only if one series takes this many times as long, and this many samples more. No part of an `alike` stretch meets both. |
 | `Effort.max_starts`, `max_rounds` | 8, 20 | How many series `average` tries as its first guess, and how often it refines the best. |
 
 ## Time and memory
@@ -60,23 +60,56 @@ limit of 3 doubles it, and 100 takes 30 times as long. A limit above 8 costs not
 pairing obeys it anyway. `average` aligns every series once for each start and each round.
 
 ## What's proved
-- The pairing covers every sample of both series, never goes backward, and obeys the limits.
+**The pairing**
+- It covers every sample of both series, never goes backward, and obeys the limits.
 - No pairing that obeys them has a lower total. A total is the floating-point sum from the first pair
   to the last, so this is exact, rounding included.
+- A series only lingers where that's strictly cheaper than reaching the same pair by moving on in both.
 - `align` says `:no_pairing` exactly when none fits (unless a series is too long), and its other
   failures only happen for the reasons above.
-- Markers never swap order, though two may land on one sample. Each lands on a sample that it was
-  paired with, and is refused only if it's outside its series.
-- The stretches cover both series with no gap or overlap, and each pair that's beyond the tolerance
-  is in a `different` one.
 
-The proofs are about calls that return. They're checked for samples that are Ints, with any distance.
-pairing.stet and limits.stet define their terms.
+**Markers**
+- They never swap order, though two may land on one sample.
+- Each lands on the middle one of its partners, or the earlier of the middle two, and is refused only
+  if it's outside its series.
 
-These are only tested:
-- Which partner a marker lands on.
-- That a `different` stretch has a real difference, the verdicts on pace, and `max_distance`.
-- All of `average`, including that every sample of every series counts toward it.
+**Stretches**
+- They cover both series with no gap or overlap, keep each sample with all its partners, and differ in
+  verdict from their neighbors.
+- `max_distance` is the largest distance in the stretch, and the stretch is `different` exactly when
+  that's beyond the tolerance.
+- A `faster` or `slower` stretch meets both thresholds.
+- An `alike` stretch doesn't meet both, and nor does any run of pairs inside it that keeps each sample
+  with all its partners.
 
-The tests also compare `align` with a list of every possible pairing, for series of up to 6 samples.
-The options' ranges are checked at run time, as are the indexes and sums that weren't proved safe.
+Those last two are about `min_ratio` once it's been rounded to a multiple of 2^-32. For ratios from
+1.000001 to a million, that's proved to change it by at most a billionth.
+
+**The average**
+- Each of its samples is the `mean` of a group. Every sample of every series is in a group, by a
+  pairing that obeys the limits. `mean` is never given an empty list.
+- It can be paired with every series within the limits, at a finite total.
+- `:no_series`, `:no_common_length`, `:bad_sample` and a reason of `:too_long` are only reported when
+  they're true, and the reason is never `:no_pairing`.
+
+**No panics.** `align`, `carry_to_second`, `carry_to_first`, `stretches` and `average` never panic, and
+always finish, as long as your `distance` and `mean` do the same and memory doesn't run out. The built
+code still tests some indexes and sums, but those tests are proved never to fail. Two mistakes by a
+caller are checked at run time, and do panic: an option that's outside its range, and an empty list
+for `arithmetic_mean`.
+
+The proofs of `align` and `average` are checked for samples that are Ints, with any distance and mean,
+and for the F64 functions that come with the package. They rely on what Stet's own library claims of
+itself. pairing.stet and limits.stet define their terms, as do the `spec` functions beside each call.
+
+## What's only tested
+- The rest of the rule on equally cheap pairings, such as which series lingers. The tests compare
+  `align` with a list of every possible pairing, for series of up to 6 samples, and up to 3 by 14 under
+  a generous limit on stretching.
+- That no change of pace hides in a stretch with the opposite verdict, across several stretches, or in
+  a run that parts a sample from some of its partners. The tests try every run of pairs.
+- Where a change of pace begins and ends, and `speed()`.
+- That `average` succeeds on good data, and that a reason of `:bad_distance` or `:infinite_total` is
+  true. Also its length, that a group holds nothing but its paired samples, and its choice of starts
+  and rounds.
+- The values of `arithmetic_mean` and the two distances.
