@@ -101,6 +101,8 @@ for `arithmetic_mean`.
 The proofs of `align` and `average` are checked for samples that are Ints, with any distance and mean,
 and for the F64 functions that come with the package. They rely on what Stet's own library claims of
 itself. pairing.stet and limits.stet define their terms, as do the `spec` functions beside each call.
+In your own project, `stet prove deps` checks them again. But a `must not panic` or a
+`claim never panics` of your own can't yet be proved across a call of `align` or `average`.
 
 ## What's only tested
 - The rest of the rule on equally cheap pairings, such as which series lingers. The tests compare
