@@ -1,4 +1,4 @@
-import timewarp { PaceChange, absolute_difference, align }
+import timewarp { Limits, PaceChange, absolute_difference, align }
 
 // Counts up from 0, and holds each number for as many samples as it's told.
 fn ramp(holds: [Size]) -> List<F64> {
@@ -77,6 +77,14 @@ test "thresholds may be as tight or as loose as their types allow" {
   expect report(even, paused, PaceChange { min_ratio: F64.infinity(), min_shift: 1 })
     == "alike 0..3 0..4"
   expect report(even, paused, PaceChange { min_shift: Int.max_value() }) == "alike 0..3 0..4"
+}
+
+// This fails by running out of time, if the rest of the recording is searched from every pause.
+test "a long delay that stays under the shift is judged quickly" {
+  (even, dragging) = (ramp(steady(100_000)), ramp(steady(100_000, 2)))
+  alignment = align(even, dragging, absolute_difference, Limits { max_drift: 0 })
+  expect alignment.stretches(0.25, PaceChange { min_shift: 100_001 }).map(it => it.verdict)
+    == [:alike]
 }
 
 test "two pauses that are far apart are two stretches" {
