@@ -71,6 +71,9 @@ fn next_finding(blocks: [Stretch], from: Size, change: PaceChange) -> Finding? {
   claim if result is some(found) { from <= found.start and is_true(found, blocks, change) }
   claim every at in from..(result?.start else blocks.size) { blocks[at].verdict != :different }
 
+  // If a lead peaks with too little shift, a later start on the way to that peak has even less.
+  // Trying each of them would take quadratic time, so the search in that direction resumes there.
+  var next_slower = from, next_faster = from
   for start in from..blocks.size {
     block = blocks[start]
     if block.verdict == :different {
@@ -79,7 +82,15 @@ fn next_finding(blocks: [Stretch], from: Size, change: PaceChange) -> Finding? {
 
     if block.first.size() == block.second.size() { continue }
     pace = change.pace(is_slower: block.second.size() > block.first.size())
-    if pace.clear_change(blocks, start) is some(found) { return found }
+    edit next = if pace.is_slower { next_slower } else { next_faster }
+    if start < next { continue }
+
+    end = pace.end_of_climb(blocks, start)
+    if start < end and pace.after(blocks[end - 1]).shift - pace.before(block).shift >= pace.shift {
+      return Finding { verdict: pace.verdict(), start, end }
+    }
+
+    next = end
   }
 
   none
@@ -88,14 +99,11 @@ fn next_finding(blocks: [Stretch], from: Size, change: PaceChange) -> Finding? {
 // A clear change begins where one series lingers, never loses its lead, and ends where that lead
 // peaks. The search for a higher peak gives up once the lead has fallen by min_shift, so that two
 // changes that are far apart aren't reported as one.
-fn Pace.clear_change(self, blocks: [Stretch], start: Size) -> Finding? {
+fn Pace.end_of_climb(self, blocks: [Stretch], start: Size) -> Size {
   require start < blocks.size
-  claim if result is some(found) {
-    found.start == start < found.end <= blocks.size
-      and found.verdict == @verdict()
-      and @is_met(blocks[start], blocks[found.end - 1])
-      and every at in start..found.end { blocks[at].verdict != :different }
-  }
+  claim start <= result <= blocks.size
+  claim result == start or @after(blocks[result - 1]).lead >= @before(blocks[start]).lead
+  claim every at in start..result { blocks[at].verdict != :different }
 
   opening = @before(blocks[start])
   var peak = opening, end = start
@@ -110,8 +118,7 @@ fn Pace.clear_change(self, blocks: [Stretch], start: Size) -> Finding? {
     if lag.lead >= peak.lead { (peak, end) = (lag, at + 1) }
   }
 
-  if peak.shift - opening.shift < @shift { return none }
-  Finding { verdict: @verdict(), start, end }
+  end
 }
 
 // Of all the runs between these blocks that meet both thresholds, returns one that ends first. This
