@@ -62,6 +62,23 @@ test "it says why there's no average" {
   expect "{timewarp.AverageError.cannot_align(1, :too_long)}".starts_with("can't align series 1")
 }
 
+// Only samples from the same phase of a cycle may be paired.
+fn phase_distance(a: F64, b: F64) -> F64 {
+  if a == b { 0.0 } else { F64.infinity() }
+}
+
+// Samples may be paired if they're no more than 1 apart.
+fn near_distance(a: F64, b: F64) -> F64 {
+  if (a - b).abs() <= 1.0 { (a - b).abs() } else { F64.infinity() }
+}
+
+test "a start that can't be aligned with every series is passed over" {
+  // Shrinking the second series to three samples leaves out its 2.
+  cycles: List<List<F64>> = [[1.0, 2.0, 3.0], [1.0, 1.0, 1.0, 2.0, 3.0, 3.0]]
+  expect average(cycles, phase_distance, arithmetic_mean) == [1.0, 2.0, 3.0]
+  expect average([[0.0], [1.0], [2.0]], near_distance, arithmetic_mean) == [1.0]
+}
+
 // Each sample is a set with one name in it, and the mean is their union.
 test "every sample of every series counts" (values: List<List<u8>>) {
   if values.is_empty() or values.any(samples => samples.is_empty()) { return }
