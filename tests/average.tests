@@ -79,6 +79,39 @@ test "a start that can't be aligned with every series is passed over" {
   expect average([[0.0], [1.0], [2.0]], near_distance, arithmetic_mean) == [1.0]
 }
 
+// Counts up from 0, and stays in each phase for as many samples as it's told.
+fn cycle(holds: [Size]) -> List<F64> {
+  var samples = List<F64>()
+  for phase, hold in holds { samples.grow_by(hold, F64(phase)) }
+  samples
+}
+
+test "cycles with the same phases have an average, which has them too" (seed: u32) {
+  var rng = random.new(seed)
+  cycles = List.filled_by(1 + rng.below(6), _ => cycle(List.filled_by(4, _ => 1 + rng.below(6))))
+  var phases = average(cycles, phase_distance, arithmetic_mean)
+  phases.dedup()
+  expect phases == [0.0, 1.0, 2.0, 3.0]
+}
+
+fn has_average(series: [List<F64>], limits: Limits, effort: Effort) -> Bool {
+  _ = average(series, near_distance, arithmetic_mean, limits, effort) catch _ { return false }
+  true
+}
+
+test "more effort never turns an average into a failure" (seed: u32) {
+  var rng = random.new(seed)
+  limits = Limits { max_stretch: timewarp.Positive.of(rng.below(4)) }
+  for _ in 0..20 {
+    series = List.filled_by(4, _ => List.filled_by(3 + rng.below(3), _ => 2.0 * rng.float()))
+    for max_starts in 1..=3 {
+      if not has_average(series, limits, Effort { max_starts, max_rounds: 1 }) { continue }
+      expect has_average(series, limits, Effort { max_starts: max_starts + 1, max_rounds: 1 })
+      expect has_average(series, limits, Effort { max_starts, max_rounds: 20 })
+    }
+  }
+}
+
 // Each sample is a set with one name in it, and the mean is their union.
 test "every sample of every series counts" (values: List<List<u8>>) {
   if values.is_empty() or values.any(samples => samples.is_empty()) { return }
