@@ -39,5 +39,6 @@
 - Of two middle lengths, the average has the shorter. A series that lingers adds each of those samples
   to the mean.
 - `average` fails, and leaves nothing out, if it's given no series, a bad sample, a series that's
-  too long or lengths that no one series could be paired with, or if any series can't be aligned with
-  one of its guesses.
+  too long or lengths that no one series could be paired with, or if it meets a bad distance.
+- `average` passes over a guess that some series can only be aligned with at an infinite total. If no
+  start leads to an average, it fails, and names the series that ruled out the most guesses.

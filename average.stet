@@ -19,7 +19,8 @@ pub type AverageError =
   // A sample's distance from itself is negative or isn't a number. This holds the index of its
   // series, and its position there.
   | bad_sample(Size, Size)
-  // The series with this index, taken as the second, couldn't be aligned with a guess.
+  // The series with this index, taken as the second, couldn't be aligned with a guess. An infinite
+  // total is only reported if no start led to an average, for the series that ruled out the most.
   | cannot_align(Size, AlignError)
 
 AverageError is Shown {
@@ -98,27 +99,42 @@ pub fn average<T: Owned + Copy>(
 
   var indexes = List.filled_by(series.size, index => index)
   indexes.sort_by(index => (series[index].size - length).abs())
-  var start = assess(resampled(series[indexes[0]], length), series, distance, mean, limits)
-  for index in indexes[1..].first_items(effort.max_starts - 1) {
-    invariant start.refined.size == length and is_average(start.refined, series, mean, limits)
 
-    guess = assess(resampled(series[index], length), series, distance, mean, limits)
-    if guess.total < start.total { start = guess }
+  var starts = List<Guess<T>>(), obstacles = List<Size>()
+  for tried, index in indexes.first_items(effort.max_starts) {
+    invariant starts.size + obstacles.size >= tried
+    invariant every start in starts {
+      start.refined.size == length and is_average(start.refined, series, mean, limits)
+    }
+
+    guess = resampled(series[index], length)
+    start = assess(guess, series, distance, mean, limits, edit obstacles) else continue
+    starts.push(start)
   }
 
-  // The first round is always kept, or the answer could be just one of the series.
-  var best = assess(start.refined, series, distance, mean, limits)
-  for _ in 1..effort.max_rounds {
-    invariant best.samples.size == length and is_average(best.samples, series, mean, limits)
-    invariant every other in series { can_align(best.samples, other, distance, limits) }
-    invariant best.refined.size == length and is_average(best.refined, series, mean, limits)
+  // The answer comes from the nearest start whose first round can be aligned.
+  starts.sort_by(start => start.total)
+  for tried, start in starts {
+    invariant not obstacles.is_empty() or tried == 0 and not starts.is_empty()
 
-    next = assess(best.refined, series, distance, mean, limits)
-    if next.total >= best.total { break }
-    best = next
+    // The first round is always kept, or the answer could be just one of the series.
+    var best = assess(start.refined, series, distance, mean, limits, edit obstacles) else continue
+    for _ in 1..effort.max_rounds {
+      invariant best.samples.size == length and is_average(best.samples, series, mean, limits)
+      invariant every other in series { can_align(best.samples, other, distance, limits) }
+      invariant best.refined.size == length and is_average(best.refined, series, mean, limits)
+
+      next = assess(best.refined, series, distance, mean, limits, edit obstacles) else break
+      if next.total >= best.total { break }
+      best = next
+    }
+
+    return best.samples
   }
 
-  best.samples
+  // A guess made from an odd series is ruled out by a good one, so the commonest is named.
+  commonest = obstacles.max_by(index => obstacles.count(other => other == index))
+  fail :cannot_align(commonest else panic("a guess was ruled out"), :infinite_total)
 }
 
 // The usual mean of some numbers.
@@ -179,27 +195,30 @@ fn resampled<T: Owned + Copy>(samples: [T], length: Length) -> List<T> {
 // A guess at the average, its total distance from all the series, and the guess that follows it.
 data Guess<T: Owned> { samples: List<T>, total: F64, refined: List<T> }
 
+// Returns none if a series can only be aligned with this guess at an infinite total, and adds that
+// series' index to the obstacles. Another guess may still do.
 fn assess<T: Owned + Copy>(
   samples: [T],
   series: [List<T>],
   distance: pure fn(T, T) -> F64,
   mean: pure fn([T]) -> T,
   limits: Limits,
-) -> Guess<T> fails AverageError {
+  edit obstacles: List<Size>,
+) -> Guess<T>? fails AverageError {
   proved require not series.is_empty() and samples.size < 1 << 31
   proved require every other in series {
     other.size < 1 << 31 and can_pair(samples.size, other.size, limits)
   }
 
-  claim if succeeds {
-    identical(result.samples, samples) and result.refined.size == samples.size
+  claim if succeeds and result is some(guess) {
+    identical(guess.samples, samples)
+      and guess.refined.size == samples.size
+      and is_average(guess.refined, series, mean, limits)
+      and every other in series { can_align(samples, other, distance, limits) }
   }
 
-  claim if succeeds { is_average(result.refined, series, mean, limits) }
-  claim if succeeds {
-    every other in series { can_align(samples, other, distance, limits) }
-  }
-
+  claim if succeeds { obstacles.size == (old obstacles).size + Int(result is none) }
+  claim every index in obstacles { index < series.size or (old obstacles).has(index) }
   claim if fails {
     fails :cannot_align(index, reason)
       and index < series.size
@@ -212,7 +231,12 @@ fn assess<T: Owned + Copy>(
     invariant every done in 0..index { is_gathered(partners, series[done], limits) }
     invariant index == 0 or every group in partners { not group.is_empty() }
 
-    alignment = align(samples, other, distance, limits) catch e { fail :cannot_align(index, e) }
+    alignment = align(samples, other, distance, limits) catch e {
+      if e != :infinite_total { fail :cannot_align(index, e) }
+      obstacles.push(index)
+      return none
+    }
+
     total += alignment.total
     proof pairing.steps_go_forward(alignment.pairs, samples.size, other.size)
     for at, pair in alignment.pairs {

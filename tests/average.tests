@@ -79,6 +79,26 @@ test "a start that can't be aligned with every series is passed over" {
   expect average([[0.0], [1.0], [2.0]], near_distance, arithmetic_mean) == [1.0]
 }
 
+test "the nearest start is passed over too, if its first round can't be aligned" {
+  series: List<List<F64>> = [[1.0, 3.0, 1.0], [2.0, 0.0, 1.0], [1.0, 0.0, 2.0]]
+  expect average(series, near_distance, arithmetic_mean) == [1.0, 7.0 / 3.0, 1.0]
+}
+
+test "if every start is ruled out, it names the series that's in the way" {
+  var series = List.filled(3, List.filled(1, 0.0))
+  odd = each(0..=3)
+  series.insert(odd, [5.0])
+  expect average(series, near_distance, arithmetic_mean) fails :cannot_align(named, :infinite_total)
+    and named == odd
+}
+
+test "a bad distance from a guess isn't passed over" {
+  expect average([[1.0], [2.0]], absolute_difference, _ => F64.nan()) fails :cannot_align(
+    0,
+    :bad_distance(_),
+  )
+}
+
 // Counts up from 0, and stays in each phase for as many samples as it's told.
 fn cycle(holds: [Size]) -> List<F64> {
   var samples = List<F64>()
