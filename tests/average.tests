@@ -40,6 +40,12 @@ test "an odd recording isn't taken as the start" {
   expect typical(series, effort: Effort { max_starts: 1 }) == [0.0, 2.0, 2.0, 0.0]
 }
 
+test "a recording with odd timing isn't taken as the start, though its values fit as well" {
+  early: List<F64> = [0.0, 9.0, 0.0, 0.0, 0.0, 0.0]
+  usual: List<F64> = [0.0, 0.0, 0.0, 0.0, 9.0, 0.0]
+  expect typical([early, usual, usual, usual]) == usual
+}
+
 test "the series nearest the typical length is the first start" {
   series: List<List<F64>> = [List.filled(5, 0.0), [0.0, 6.0, 0.0, 0.0], [0.0, 6.0, 0.0]]
   expect typical(series, effort: Effort { max_starts: 1, max_rounds: 1 }) == [0.0, 4.0, 0.0, 0.0]
