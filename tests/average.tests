@@ -120,6 +120,15 @@ test "cycles with the same phases have an average, which has them too" (seed: u3
   expect phases == [0.0, 1.0, 2.0, 3.0]
 }
 
+test "if cycles differ only in timing and most are the same, that one is the average" (seed: u32) {
+  var rng = random.new(seed)
+  usual = cycle(List.filled_by(4, _ => 1 + rng.below(6)))
+  var cycles = List.filled_by(rng.below(4), _ => cycle(List.filled_by(4, _ => 1 + rng.below(6))))
+  cycles.grow_by(cycles.size + 1, usual)
+  rng.shuffle(edit cycles)
+  expect typical(cycles) == usual
+}
+
 fn has_average(series: [List<F64>], limits: Limits, effort: Effort) -> Bool {
   _ = average(series, near_distance, arithmetic_mean, limits, effort) catch _ { return false }
   true
