@@ -38,6 +38,8 @@
 - `min_ratio` is rounded down to a multiple of 2^-32, so 55 samples against 50 reach a ratio of 1.1.
 - Of two middle lengths, the average has the shorter. A series that lingers adds each of those samples
   to the mean.
+- Of starts that are equally near in value, `average` takes the one that needs the least lingering,
+  and then the one that it tried first.
 - `average` fails, and leaves nothing out, if it's given no series, a bad sample, a series that's
   too long or lengths that no one series could be paired with, or if it meets a bad distance.
 - `average` passes over a guess that some series can only be aligned with at an infinite total. If no

@@ -112,8 +112,9 @@ pub fn average<T: Owned + Copy>(
     starts.push(start)
   }
 
-  // The answer comes from the nearest start whose first round can be aligned.
-  starts.sort_by(start => start.total)
+  // The answer comes from the nearest start whose first round can be aligned. It keeps that start's
+  // timing, so a tie goes to the one that needs the least lingering, which takes the fewest pairs.
+  starts.sort_by(start => (start.total, start.pair_count))
   for tried, start in starts {
     invariant not obstacles.is_empty() or tried == 0 and not starts.is_empty()
 
@@ -192,8 +193,9 @@ fn resampled<T: Owned + Copy>(samples: [T], length: Length) -> List<T> {
   List.filled_by(length, at => samples[at * samples.size / length])
 }
 
-// A guess at the average, its total distance from all the series, and the guess that follows it.
-data Guess<T: Owned> { samples: List<T>, total: F64, refined: List<T> }
+// A guess at the average, its total distance and number of pairs with all the series, and the guess
+// that follows it.
+data Guess<T: Owned> { samples: List<T>, total: F64, pair_count: i128, refined: List<T> }
 
 // Returns none if a series can only be aligned with this guess at an infinite total, and adds that
 // series' index to the obstacles. Another guess may still do.
@@ -247,7 +249,7 @@ fn assess<T: Owned + Copy>(
   }
 
   refined = partners.map(group => mean(group))
-  Guess { samples, total, refined }
+  Guess { samples, total, pair_count: partners.sum(group => i128(group.size)), refined }
 }
 
 // The claims above are written in terms of these definitions, which are never compiled.
