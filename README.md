@@ -42,7 +42,7 @@ An infinite distance keeps those two from being paired. Positions count from 0.
 | `align(first, second, distance, limits)` | Returns the cheapest `Alignment`, with its `pairs`, their `distances` and their `total`. It fails with `:no_pairing` if none fits the limits, `:bad_distance` for one that's negative or NaN, `:infinite_total` if no pairing that fits has a finite total, or `:too_long` for 2^31 samples or more. |
 | `alignment.carry_to_second(markers)`, `carry_to_first(markers)` | Carries positions to the other series. A sample with several partners goes to the middle one. It fails for a position outside the series. |
 | `alignment.stretches(tolerance, change)` | Divides both series into stretches where the second is `alike`, `faster`, `slower` or `different`. Each has its span in both series, its `speed()` and its `max_distance`. |
-| `average(series, distance, mean, limits, effort)` | Returns a typical series of about the median length. Each of its samples is the `mean` of those that were paired with it. It refines a guess, so a better average may exist. |
+| `average(series, distance, mean, limits, effort)` | Returns a typical series of about the median length. Each of its samples is the `mean` of those that were paired with it. It refines one of the series, and keeps that one's timing, so a better average may exist. It passes over a guess that an infinite distance rules out, and fails if that leaves none. |
 
 | Option | Default | Meaning |
 |-|-|-|
@@ -56,8 +56,10 @@ An infinite distance keeps those two from being paired. Positions count from 0.
 `align` tries every pair of samples within `max_drift`, and keeps 4 bytes for each. Two series of
 10,000 samples take about a second and 400 MB with no limits. Two of a million take about 2.5
 seconds and 550 MB with a drift of 50 and a stretch of 3. The time also grows with `max_stretch`: a
-limit of 3 doubles it, and 100 takes 30 times as long. A limit above 8 costs nothing if the cheapest
-pairing obeys it anyway. `average` aligns every series once for each start and each round.
+limit of 3 doubles it, 100 takes 30 times as long, and 500 about 150 times. Without `max_drift`, the
+limit also takes 16 bytes or more times `max_stretch` for each sample of the second series. A limit
+above 8 costs nothing if the cheapest pairing obeys it anyway. `average` aligns every series once for
+each start and each round.
 
 ## What's proved
 **The pairing**
@@ -87,7 +89,8 @@ Those last two are about `min_ratio` once it's been rounded to a multiple of 2^-
 
 **The average**
 - Each of its samples is the `mean` of a group. Every sample of every series is in a group, by a
-  pairing that obeys the limits. `mean` is never given an empty list.
+  pairing that obeys the limits, though it isn't proved to be the cheapest. `mean` is never given an
+  empty list.
 - It can be paired with every series within the limits, at a finite total.
 - `:no_series`, `:no_common_length`, `:bad_sample` and a reason of `:too_long` are only reported when
   they're true, and the reason is never `:no_pairing`.
@@ -110,8 +113,9 @@ In your own project, `stet prove deps` checks them again. But a `must not panic`
   a generous limit on stretching.
 - That no change of pace hides in a stretch with the opposite verdict, across several stretches, or in
   a run that parts a sample from some of its partners. The tests try every run of pairs.
-- Where a change of pace begins and ends, and `speed()`.
-- That `average` succeeds on good data, and that a reason of `:bad_distance` or `:infinite_total` is
-  true. Also its length, that a group holds nothing but its paired samples, and its choice of starts
-  and rounds.
+- Where a change of pace begins and ends, `speed()`, and that `stretches` is quick on long series.
+- That `average` succeeds on good data, that more effort doesn't lose an average to an infinite
+  distance, and that a reason of `:bad_distance` or `:infinite_total` is true.
+- That the average resembles the series: its length, its choice of starts and rounds, and that a group
+  holds each of its paired samples once, and nothing else.
 - The values of `arithmetic_mean` and the two distances.
