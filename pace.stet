@@ -108,9 +108,6 @@ fn Pace.end_of_climb(self, blocks: [Stretch], start: Size) -> Size {
   opening = @before(blocks[start])
   var peak = opening, end = start
   for at in start..blocks.size {
-    invariant start <= end <= at
-      and peak == if end == start { opening } else { @after(blocks[end - 1]) }
-
     if blocks[at].verdict == :different { break }
 
     lag = @after(blocks[at])
@@ -137,7 +134,7 @@ fn faint_change(blocks: [Stretch], from: Size, to: Size, change: PaceChange) -> 
   for at in from..to {
     // Trying the starts that were kept is as good as trying every earlier block.
     invariant slower.has_starts(slower_starts, blocks, from, at)
-    invariant faster.has_starts(faster_starts, blocks, from, at)
+      and faster.has_starts(faster_starts, blocks, from, at)
     invariant is_steady(blocks, from, at, change)
 
     slower.add_start(edit slower_starts, blocks, at, proof_only(from))

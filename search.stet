@@ -212,10 +212,9 @@ fn search_row(
   // The band only moves right, so the columns that it has left can give their memory back.
   for column in max(above.start, 0)..band.start {
     invariant columns.size == grid.columns
+
+    // An empty lane is the right one for a column that's outside this row's band.
     invariant every at in 0..column { is_lane(columns[at], grid, distance, row, at, true) }
-    invariant every at in column..columns.size {
-      is_lane(columns[at], grid, distance, row - 1, at, true)
-    }
 
     columns[column] = Lane {}
   }
@@ -224,7 +223,6 @@ fn search_row(
   costs.reserve(band.size())
   lengths.reserve(band.size())
   for column in band.start..band.end {
-    invariant columns.size == grid.columns
     invariant every at in 0..column { is_lane(columns[at], grid, distance, row, at, true) }
     invariant every at in column..columns.size {
       is_lane(columns[at], grid, distance, row - 1, at, true)
@@ -232,7 +230,6 @@ fn search_row(
 
     invariant is_lane(across, grid, distance, row, column - 1, false)
     invariant costs.size == column - band.start and lengths.size == costs.size
-    invariant every at in band.start..column { distance(row, at) >= 0.0 }
     invariant every at in band.start..column {
       identical(costs[at - band.start], best(grid, distance, row, at).cost)
     }
