@@ -1,15 +1,6 @@
 # Notes
 
 ## Open questions about the spec
-- **What are the "limits on stretching"?** There are two, and both are off unless the caller sets
-  them: how many samples one sample may be paired with, and how far the pairing may drift from an
-  even stretch of one series over the other.
-- **May two markers land on the same sample?** Yes. Where one series lingers, several of its samples
-  share a partner, so "keep their order" is read as "never swap".
-- **When is a stretch "really different", "faster" or "slower"?** The caller says how far apart two
-  samples may be, since only they know the distance's units. Pace has defaults that can be changed.
-- **When must a change of pace be reported?** Whenever a run of pairs with no real difference meets
-  both thresholds. Some of that run is then called faster or slower, though maybe not all of it.
 - **Should the average have typical timing, as well as typical values?** It keeps the timing of the
   start that's nearest in value, and timing only breaks exact ties. So among eight cycles of slightly
   varying height, one with odd timing sets the average's about one time in eight. Moving each sample
@@ -17,12 +8,6 @@
 - **Should each series count equally in the average?** Each paired sample does, so a series that
   lingers counts for more. Two peaks of 4, and one of 6 that's held for 20 samples, average to 5.8.
   Taking each series' own mean first would give 4.7.
-- **Should `average` look beyond the series for a start?** It doesn't, so where infinite distances rule
-  out every start that it tries, it fails, though an average may exist.
-- **Is an exact total worth the time and memory?** A large `max_stretch` that binds is slow: 3,000
-  samples take over 10 seconds with a limit of 500, and 0.1 with none. Running sums would avoid that,
-  but the pairing would then only be the cheapest to within rounding. And with no `max_drift`, two
-  series of 100,000 samples need 40 GB. Nothing refuses them, so the program may run out of memory.
 
 ## Rules that must always hold
 1. The pairing covers every sample of both series, and never goes backward.

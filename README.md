@@ -52,6 +52,20 @@ An infinite distance keeps those two from being paired. Positions count from 0.
 | `PaceChange.min_ratio`, `min_shift` | 1.25, 5 | A stretch is faster or slower only if one series takes this many times as long, and this many samples more. No part of an `alike` stretch meets both. |
 | `Effort.max_starts`, `max_rounds` | 8, 20 | How many series `average` tries as its first guess, and how often it refines the best. |
 
+## Rules and limits
+- `max_stretch` and `max_drift` are the only limits on stretching, and both are off unless you set them.
+- Markers "keep their order" by never swapping. Where one series lingers, two may land on one sample.
+- You say how far apart two samples may be, since only you know the distance's units. Pace has
+  defaults that you can change.
+- A change of pace is reported whenever a run of pairs with no real difference meets both thresholds.
+  Some of that run is then called faster or slower, though maybe not all of it.
+- `average` doesn't look beyond the series for a start. Where infinite distances rule out every start
+  that it tries, it fails, though an average may exist.
+- The total is exact, so a large `max_stretch` that binds is slow: 3,000 samples take over 10 seconds
+  with a limit of 500, and 0.1 with none.
+- No size is refused for its memory. With no `max_drift`, two series of 100,000 samples need 40 GB, and
+  the program may run out.
+
 ## Time and memory
 `align` tries every pair of samples within `max_drift`, and keeps 4 bytes for each. Two series of
 10,000 samples take about a second and 400 MB with no limits. Two of a million take about 2.5
