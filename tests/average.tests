@@ -13,6 +13,16 @@ fn typical(
 
 fn flat(lengths: [Size]) -> List<List<F64>> { lengths.map(length => List.filled(length, 1.0)) }
 
+// Shuffling the series makes no difference, beyond rounding.
+fn expect_typical(series: [List<F64>], wanted: [F64], limits: Limits = Limits {}) {
+  var rng = random.new(1), shuffled = copy series
+  for _ in 0..100 {
+    result = typical(shuffled, limits)
+    expect result.map(it => it.to_fixed(9)) == wanted.map(it => it.to_fixed(9))
+    rng.shuffle(edit shuffled)
+  }
+}
+
 test "peaks at different times average to one peak" {
   expect typical([[0.0, 8.0, 0.0, 0.0, 0.0], [0.0, 0.0, 9.0, 0.0, 0.0], [0.0, 0.0, 0.0, 10.0, 0.0]])
     == [0.0, 0.0, 9.0, 0.0, 0.0]
@@ -44,6 +54,13 @@ test "a recording with odd timing isn't taken as the start, though its values fi
   early: List<F64> = [0.0, 9.0, 0.0, 0.0, 0.0, 0.0]
   usual: List<F64> = [0.0, 0.0, 0.0, 0.0, 9.0, 0.0]
   expect typical([early, usual, usual, usual]) == usual
+}
+
+test "a recording that lingers at its peak counts once toward the height" {
+  expect_typical(
+    [[0, 0, 4, 0, 0, 0, 0], [0, 0, 4, 0, 0, 0, 0], [0, 0, 7, 7, 7, 7, 0]],
+    [0, 0, 5, 0, 0, 0, 0],
+  )
 }
 
 test "the series nearest the typical length is the first start" {
