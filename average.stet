@@ -74,8 +74,8 @@ pub fn average<T: Owned + Copy>(
   if series.is_empty() { fail :no_series }
   if series.all(samples => samples.is_empty()) {
     prove fits(List<Pair>(), 0, 0, limits)
-    prove every other in series { is_gathered(List<List<T>>(), other, limits) }
-    prove are_means(List<T>(), List<List<T>>(), mean)
+    spec partners = List.filled(series.size, List<Partners>())
+    prove every index, own in partners { are_partners(own, series[index].size, limits) }
     return []
   }
 
@@ -193,6 +193,11 @@ fn resampled<T: Owned + Copy>(samples: [T], length: Length) -> List<T> {
   List.filled_by(length, at => samples[at * samples.size / length])
 }
 
+type Position = Int where 0 <= it < limits.max_samples
+
+// The first and the last of the samples that one sample is paired with.
+data Partners { first: Position, last: Position }
+
 // A guess at the average, its total distance and number of pairs with all the series, and the guess
 // that follows it.
 data Guess<T: Owned> { samples: List<T>, total: F64, pair_count: i128, refined: List<T> }
@@ -230,7 +235,6 @@ fn assess<T: Owned + Copy>(
 
   var partners = List.filled(samples.size, List<T>()), total = 0.0
   for index, other in series {
-    invariant every done in 0..index { is_gathered(partners, series[done], limits) }
     invariant index == 0 or every group in partners { not group.is_empty() }
 
     alignment = align(samples, other, distance, limits) catch e {
@@ -241,11 +245,7 @@ fn assess<T: Owned + Copy>(
 
     total += alignment.total
     proof pairing.steps_go_forward(alignment.pairs, samples.size, other.size)
-    for at, pair in alignment.pairs {
-      invariant has_partners_of(partners, other, alignment.pairs[..at])
-
-      partners[pair.first].push(other[pair.second])
-    }
+    for pair in alignment.pairs { partners[pair.first].push(other[pair.second]) }
   }
 
   refined = partners.map(group => mean(group))
@@ -267,40 +267,52 @@ spec fn can_align<T: Owned + Copy>(
   }
 }
 
-// Each of the typical samples is the mean of a group, and every series is shared out among those
-// groups.
+// Each typical sample is the mean of one value from each series, and that value is the mean of the
+// sample's partners there.
 spec fn is_average<T: Owned + Copy>(
   typical: [T],
   series: [List<T>],
   mean: pure fn([T]) -> T,
   limits: Limits,
 ) -> Bool {
-  any groups: List<List<T>> {
-    are_means(typical, groups, mean)
-      and every other in series { is_gathered(groups, other, limits) }
+  any partners: List<List<Partners>> {
+    partners.size == series.size
+      and (every index, own in partners {
+        own.size == typical.size and are_partners(own, series[index].size, limits)
+      })
+      and every at, sample in typical { is_mean_of_means(sample, at, partners, series, mean) }
   }
 }
 
-spec fn are_means<T: Owned + Copy>(
-  typical: [T],
-  groups: [List<T>],
+spec fn is_mean_of_means<T: Owned + Copy>(
+  sample: T,
+  at: Int,
+  partners: [List<Partners>],
+  series: [List<T>],
   mean: pure fn([T]) -> T,
 ) -> Bool {
-  groups.size == typical.size
-    and every at, group in groups { not group.is_empty() and identical(typical[at], mean(group)) }
-}
-
-// By some pairing that fits the limits, each sample is in the groups that it's paired with.
-spec fn is_gathered<T: Owned + Copy>(groups: [List<T>], samples: [T], limits: Limits) -> Bool {
-  any pairs: List<Pair> {
-    fits(pairs, groups.size, samples.size, limits) and has_partners_of(groups, samples, pairs)
+  any values: List<T> {
+    values.size == series.size
+      and not values.is_empty()
+      and identical(sample, mean(values))
+      and every index, value in values {
+        partners.get(index)?.get(at) is some(own)
+          and own.first <= own.last < series[index].size
+          and identical(value, mean(series[index][own.first..own.last + 1]))
+      }
   }
 }
 
-spec fn has_partners_of<T: Owned + Copy>(groups: [List<T>], samples: [T], pairs: [Pair]) -> Bool {
-  every pair in pairs {
-    pair.first < groups.size
-      and pair.second < samples.size
-      and any member in groups[pair.first] { identical(member, samples[pair.second]) }
+// By some pairing that fits the limits, these are all the partners that each sample has in a series
+// of this length.
+spec fn are_partners(partners: [Partners], length: Int, limits: Limits) -> Bool {
+  any pairs: List<Pair> { fits(pairs, partners.size, length, limits) and lists(partners, pairs) }
+}
+
+spec fn lists(partners: [Partners], pairs: [Pair]) -> Bool {
+  every at, own in partners {
+    every position: Size {
+      pairs.has(Pair { first: at, second: position }) == (own.first <= position <= own.last)
+    }
   }
 }

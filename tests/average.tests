@@ -146,6 +146,18 @@ test "if cycles differ only in timing and most are the same, that one is the ave
   expect typical(cycles) == usual
 }
 
+test "a peak has the mean of the heights, however long each is held" (seed: u32) {
+  var rng = random.new(seed)
+  heights = List.filled_by(1 + rng.below(12), _ => 9.0 + 2.0 * rng.float())
+  series = heights.map(height => {
+    List.filled(1 + rng.below(6), 0.0) + List.filled(1 + rng.below(20), height) + [0.0]
+  })
+
+  peak = typical(series).filter(sample => sample != 0.0)
+  expect not peak.is_empty()
+  for sample in peak { expect (sample - arithmetic_mean(heights)).abs() < 1e-9 }
+}
+
 fn has_average(series: [List<F64>], limits: Limits, effort: Effort) -> Bool {
   _ = average(series, near_distance, arithmetic_mean, limits, effort) catch _ { return false }
   true
@@ -243,7 +255,12 @@ test "within limits too, every sample counts, and the average can be paired with
   median = sizes.sorted()[(sizes.size - 1) / 2]
   expect result.size == lengths.min_by(length => (length - median).abs())
   for sample in result {
-    expect sample.value == arithmetic_mean(sample.sources.map(it => series[it.0][it.1].value))
+    values = List.filled_by(series.size, index => {
+      own = sample.sources.filter(it => it.0 == index)
+      arithmetic_mean(own.map(it => series[index][it.1].value))
+    })
+
+    expect sample.value == arithmetic_mean(values)
   }
 
   for index, samples in series {
