@@ -5,9 +5,6 @@
   start that's nearest in value, and timing only breaks exact ties. So among eight cycles of slightly
   varying height, one with odd timing sets the average's about one time in eight. Moving each sample
   to its median time would mend that, but would change most averages.
-- **Should each series count equally in the average?** Each paired sample does, so a series that
-  lingers counts for more. Two peaks of 4, and one of 6 that's held for 20 samples, average to 5.8.
-  Taking each series' own mean first would give 4.7.
 
 ## Rules that must always hold
 1. The pairing covers every sample of both series, and never goes backward.
@@ -20,6 +17,7 @@
 7. Every sample of every series counts toward the average, which can be paired with each of them
    within my limits. My `mean` is never given an empty list.
 8. No data makes the package panic or run forever.
+9. Each series counts once toward each sample of the average, however long it lingers there.
 
 ## Other rules
 - Two empty series have an empty pairing. An empty series and another have none.
@@ -34,8 +32,7 @@
   the whole pause `different`.
 - A difference in value ends a change of pace, and the parts on each side are judged separately.
 - `min_ratio` is rounded down to a multiple of 2^-32, so 55 samples against 50 reach a ratio of 1.1.
-- Of two middle lengths, the average has the shorter. A series that lingers adds each of those samples
-  to the mean.
+- Of two middle lengths, the average has the shorter.
 - Of starts that are equally near in value, `average` takes the one that needs the least lingering,
   and then the one that it tried first.
 - `average` fails, and leaves nothing out, if it's given no series, a bad sample, a series that's

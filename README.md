@@ -42,7 +42,7 @@ An infinite distance keeps those two from being paired. Positions count from 0.
 | `align(first, second, distance, limits)` | Returns the cheapest `Alignment`, with its `pairs`, their `distances` and their `total`. It fails with `:no_pairing` if none fits the limits, `:bad_distance` for one that's negative or NaN, `:infinite_total` if no pairing that fits has a finite total, or `:too_long` for 2^31 samples or more. |
 | `alignment.carry_to_second(markers)`, `carry_to_first(markers)` | Carries positions to the other series. A sample with several partners goes to the middle one. It fails for a position outside the series. |
 | `alignment.stretches(tolerance, change)` | Divides both series into stretches where the second is `alike`, `faster`, `slower` or `different`. Each has its span in both series, its `speed()` and its `max_distance`. |
-| `average(series, distance, mean, limits, effort)` | Returns a typical series of about the median length. Each of its samples is the `mean` of those that were paired with it. It refines one of the series, and keeps that one's timing, so a better average may exist. It passes over a guess that an infinite distance rules out, and fails if that leaves none. |
+| `average(series, distance, mean, limits, effort)` | Returns a typical series of about the median length. For each of its samples, each series gives one value, which is the `mean` of its own samples that were paired with that one, and the sample is the `mean` of those values. It refines one of the series, and keeps that one's timing, so a better average may exist. It passes over a guess that an infinite distance rules out, and fails if that leaves none. |
 
 | Option | Default | Meaning |
 |-|-|-|
@@ -102,9 +102,9 @@ Those last two are about `min_ratio` once it's been rounded to a multiple of 2^-
 1.000001 to a million, that's proved to change it by at most a billionth.
 
 **The average**
-- Each of its samples is the `mean` of a group. Every sample of every series is in a group, by a
-  pairing that obeys the limits, though it isn't proved to be the cheapest. `mean` is never given an
-  empty list.
+- Each of its samples is the `mean` of exactly one value from each series, and that value is the `mean`
+  of exactly the sample's partners in that series. The pairing covers every sample of the series and
+  obeys the limits, though it isn't proved to be the cheapest. `mean` is never given an empty list.
 - It can be paired with every series within the limits, at a finite total.
 - `:no_series`, `:no_common_length`, `:bad_sample` and a reason of `:too_long` are only reported when
   they're true, and the reason is never `:no_pairing`.
@@ -130,6 +130,5 @@ In your own project, `stet prove deps` checks them again. But a `must not panic`
 - Where a change of pace begins and ends, `speed()`, and that `stretches` is quick on long series.
 - That `average` succeeds on good data, that more effort doesn't lose an average to an infinite
   distance, and that a reason of `:bad_distance` or `:infinite_total` is true.
-- That the average resembles the series: its length, its choice of starts and rounds, and that a group
-  holds each of its paired samples once, and nothing else.
+- That the average resembles the series: its length, and its choice of starts and rounds.
 - The values of `arithmetic_mean` and the two distances.

@@ -34,9 +34,10 @@ AverageError is Shown {
   }
 }
 
-// Returns a typical series, each sample of which is the `mean` of those that were paired with it.
-// `mean` is never given an empty list. The result has the median length, or the nearest that the
-// limits allow. It's found by refining a guess, so a better one may exist.
+// Returns a typical series. For each of its samples, each series gives the `mean` of its own that
+// were paired with that one, and the sample is the `mean` of those values. `mean` is never given an
+// empty list. The result has the median length, or the nearest that the limits allow. It's found by
+// refining a guess, so a better one may exist.
 pub fn average<T: Owned + Copy>(
   series: [List<T>],
   distance: pure fn(T, T) -> F64,
@@ -74,7 +75,7 @@ pub fn average<T: Owned + Copy>(
   if series.is_empty() { fail :no_series }
   if series.all(samples => samples.is_empty()) {
     prove fits(List<Pair>(), 0, 0, limits)
-    spec partners = List.filled(series.size, List<Partners>())
+    spec partners = series.map(_ => List<Partners>())
     prove every index, own in partners { are_partners(own, series[index].size, limits) }
     return []
   }
@@ -233,9 +234,12 @@ fn assess<T: Owned + Copy>(
       and reason != :too_long
   }
 
-  var partners = List.filled(samples.size, List<T>()), total = 0.0
+  var partners = List<List<Partners>>(), total = 0.0, pair_count: i128 = 0
   for index, other in series {
-    invariant index == 0 or every group in partners { not group.is_empty() }
+    invariant partners.size == index and 0 <= pair_count <= index * (1 << 56)
+    invariant every done, own in partners {
+      own.size == samples.size and are_partners(own, series[done].size, limits)
+    }
 
     alignment = align(samples, other, distance, limits) catch e {
       if e != :infinite_total { fail :cannot_align(index, e) }
@@ -244,12 +248,53 @@ fn assess<T: Owned + Copy>(
     }
 
     total += alignment.total
-    proof pairing.steps_go_forward(alignment.pairs, samples.size, other.size)
-    for pair in alignment.pairs { partners[pair.first].push(other[pair.second]) }
+    pair_count += alignment.pairs.size
+    partners.push(alignment.partners())
   }
 
-  refined = partners.map(group => mean(group))
-  Guess { samples, total, pair_count: partners.sum(group => i128(group.size)), refined }
+  refined = List.filled_by(samples.size, at => mean_of_means(at, partners, series, mean))
+  Guess { samples, total, pair_count, refined }
+}
+
+// The partners of each sample of the first series.
+fn Alignment.partners(self) -> List<Partners> {
+  claim result.size == pairing.rows_of(@pairs) and lists(result, @pairs)
+  claim every own in result { own.first <= own.last < pairing.columns_of(@pairs) }
+
+  var partners = List<Partners>()
+  for at, pair in @pairs {
+    invariant partners.size == pairing.rows_of(@pairs[..at]) and lists(partners, @pairs[..at])
+    invariant every own in partners { own.first <= own.last < pairing.columns_of(@pairs[..at]) }
+    invariant at == 0 or partners[partners.size - 1].last == @pairs[at - 1].second
+
+    if pair.first < partners.size {
+      partners[pair.first].last = pair.second
+    } else {
+      partners.push(Partners { first: pair.second, last: pair.second })
+    }
+  }
+
+  partners
+}
+
+// Each series gives one value, however many of its samples are paired with this one.
+fn mean_of_means<T: Owned + Copy>(
+  at: Size,
+  partners: [List<Partners>],
+  series: [List<T>],
+  mean: pure fn([T]) -> T,
+) -> T {
+  proved require not series.is_empty() and partners.size == series.size
+  proved require every index, own in partners {
+    at < own.size and own[at].first <= own[at].last < series[index].size
+  }
+
+  claim is_mean_of_means(result, at, partners, series, mean)
+
+  mean(List.filled_by(series.size, index => {
+    own = partners[index][at]
+    mean(series[index][own.first..own.last + 1])
+  }))
 }
 
 // The claims above are written in terms of these definitions, which are never compiled.
@@ -306,7 +351,9 @@ spec fn is_mean_of_means<T: Owned + Copy>(
 // By some pairing that fits the limits, these are all the partners that each sample has in a series
 // of this length.
 spec fn are_partners(partners: [Partners], length: Int, limits: Limits) -> Bool {
-  any pairs: List<Pair> { fits(pairs, partners.size, length, limits) and lists(partners, pairs) }
+  (every own in partners { own.first <= own.last < length }) and any pairs: List<Pair> {
+    fits(pairs, partners.size, length, limits) and lists(partners, pairs)
+  }
 }
 
 spec fn lists(partners: [Partners], pairs: [Pair]) -> Bool {

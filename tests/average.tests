@@ -103,8 +103,12 @@ test "a start that can't be aligned with every series is passed over" {
 }
 
 test "the nearest start is passed over too, if its first round can't be aligned" {
-  series: List<List<F64>> = [[1.0, 3.0, 1.0], [2.0, 0.0, 1.0], [1.0, 0.0, 2.0]]
-  expect average(series, near_distance, arithmetic_mean) == [1.0, 7.0 / 3.0, 1.0]
+  var series: List<List<F64>> = [[1.0, 3.0, 1.0], [2.0, 0.0, 1.0], [1.0, 2.0, 2.0]]
+  expect average(series, near_distance, arithmetic_mean) == [1.0, 2.0, 4.0 / 3.0]
+
+  // Here no start is left. The first leads to [7/6, 7/3, 7/6], which has no partner for a 0.
+  series[2] = [1.0, 0.0, 2.0]
+  expect average(series, near_distance, arithmetic_mean) fails :cannot_align(_, :infinite_total)
 }
 
 test "if every start is ruled out, it names the series that's in the way" {
