@@ -3,7 +3,7 @@ import timewarp {
   Effort, Limits, absolute_difference, align, arithmetic_mean, average, squared_difference,
 }
 
-fn typical(
+pub fn typical(
   series: [List<F64>],
   limits: Limits = Limits {},
   effort: Effort = Effort {},
@@ -14,7 +14,7 @@ fn typical(
 fn flat(lengths: [Size]) -> List<List<F64>> { lengths.map(length => List.filled(length, 1.0)) }
 
 // Shuffling the series makes no difference, beyond rounding.
-fn expect_typical(series: [List<F64>], wanted: [F64], limits: Limits = Limits {}) {
+pub fn expect_typical(series: [List<F64>], wanted: [F64], limits: Limits = Limits {}) {
   var rng = random.new(1), shuffled = copy series
   for _ in 0..100 {
     result = typical(shuffled, limits)
@@ -86,12 +86,12 @@ test "it says why there's no average" {
 }
 
 // Only samples from the same phase of a cycle may be paired.
-fn phase_distance(a: F64, b: F64) -> F64 {
+pub fn phase_distance(a: F64, b: F64) -> F64 {
   if a == b { 0.0 } else { F64.infinity() }
 }
 
 // Samples may be paired if they're no more than 1 apart.
-fn near_distance(a: F64, b: F64) -> F64 {
+pub fn near_distance(a: F64, b: F64) -> F64 {
   if (a - b).abs() <= 1.0 { (a - b).abs() } else { F64.infinity() }
 }
 
@@ -127,7 +127,7 @@ test "a bad distance from a guess isn't passed over" {
 }
 
 // Counts up from 0, and stays in each phase for as many samples as it's told.
-fn cycle(holds: [Size]) -> List<F64> {
+pub fn cycle(holds: [Size]) -> List<F64> {
   var samples = List<F64>()
   for phase, hold in holds { samples.grow_by(hold, F64(phase)) }
   samples
