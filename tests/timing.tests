@@ -1,5 +1,6 @@
-import timewarp { Limits, arithmetic_mean, average }
-import ./average as averaging { expect_typical, phase_distance }
+import random
+import timewarp { Effort, Limits, arithmetic_mean, average }
+import ./average as averaging { cycle, expect_typical, phase_distance, typical }
 
 test "one early recording doesn't set the timing, though its height is the most typical" {
   expect_typical(
@@ -42,4 +43,87 @@ test "if the median timing is ruled out, the average has one that isn't" {
   series.insert(each(0..=4), step_up(6))
   if each(false, true) { series.reverse() }
   expect average(series, phase_distance, arithmetic_mean, Limits { max_stretch: 3 }) == step_up(6)
+}
+
+// Counts up through four phases, which each last from `shortest` to `longest` samples.
+fn draw_cycle(shortest: Size, longest: Size, edit rng: random.Rng) -> List<F64> {
+  cycle(List.filled_by(4, _ => shortest + rng.below(longest - shortest + 1)))
+}
+
+// The cycle in which each phase ends at the median of where it ends in these.
+fn median_cycle(cycles: [List<F64>]) -> List<F64> {
+  var samples = List<F64>()
+  for phase in 0..4 {
+    ends = cycles.map(other => other.count(sample => sample <= F64(phase))).sorted()
+    samples.grow_to(ends[(ends.size - 1) / 2], F64(phase))
+  }
+
+  samples
+}
+
+// Gives each phase of each cycle its own height, and adds noise. Rounding undoes both.
+fn roughened(cycles: [List<F64>], edit rng: random.Rng) -> List<List<F64>> {
+  cycles.map(samples => {
+    offsets = List.filled_by(4, _ => 0.1 * rng.float())
+    samples.map(phase => phase + offsets[phase.to_int_clamped(0, 3)] + 0.02 * rng.float())
+  })
+}
+
+fn rounded(samples: [F64]) -> List<F64> { samples.map(sample => sample.round()) }
+
+test "each phase ends at its median position, for any heights, number and effort" (seed: u32) {
+  var rng = random.new(seed)
+  cycles = List.filled_by(1 + rng.below(12), _ => draw_cycle(1, 6, edit rng))
+  effort = Effort { max_starts: 1 + rng.below(8), max_rounds: 1 + rng.below(8) }
+  wanted = median_cycle(cycles)
+  expect rounded(typical(roughened(cycles, edit rng), effort: effort)) == wanted
+  expect average(cycles, phase_distance, arithmetic_mean, effort: effort) == wanted
+}
+
+test "if the limits make the average longer, its timing stretches evenly" (seed: u32) {
+  var rng = random.new(seed)
+  var cycles = List.filled_by(7, _ => draw_cycle(4, 6, edit rng))
+  median = median_cycle(cycles)
+
+  // One more is so long that the average has to be twice the median length.
+  cycles.push(cycle([24, 24, 24, 6 * median.size - 72]))
+  rng.shuffle(edit cycles)
+  expect rounded(typical(cycles, Limits { max_stretch: 3 }))
+    == median.flat_map(phase => List.filled(2, phase))
+}
+
+test "if the limits make the average shorter, a brief peak keeps its place in it" {
+  position = each(2..14)
+  usual = List.filled_by(16, at => if at == position { 6.0 } else { 0.0 })
+  result = typical(List.filled(5, usual) + [List.filled(4, 0.0)], Limits { max_stretch: 3 })
+  peak = result.find_max_by(sample => sample) else panic("it's empty")
+  expect result.size == 12 and result[peak] == 5.0
+  expect (F64(peak) - 0.75 * F64(position)).abs() < 1.0
+}
+
+// The force of a press, which waits, closes, holds, opens and rests, in 200 samples.
+fn press_cycle(wait: Size, edit rng: random.Rng) -> List<F64> {
+  scale = 0.96 + 0.08 * rng.float()
+  List.filled_by(200, at => {
+    closed = min(at + 1 - wait, wait + 119 - at).clamp(0, 30)
+    scale * 80.0 * F64(closed) / 30.0 + 0.2 * (rng.float() - 0.5)
+  })
+}
+
+// Averages eight cycles, of which one is 25 samples late.
+fn expect_press_on_time(limits: Limits, edit rng: random.Rng) {
+  late = rng.below(8)
+  cycles = List.filled_by(8, index => press_cycle(if index == late { 65 } else { 40 }, edit rng))
+  result = typical(cycles, limits)
+  expect result.find_where(force => force > 40.0) is some(first) and (first - 55).abs() <= 2
+  expect result.find_last_where(force => force > 40.0) is some(last) and (last - 143).abs() <= 2
+}
+
+test "one late cycle of a noisy press doesn't make the average late" {
+  set_time_limit(120s)
+  var rng = random.new(1)
+  for _ in 0..20 {
+    expect_press_on_time(Limits {}, edit rng)
+    expect_press_on_time(Limits { max_stretch: 3 }, edit rng)
+  }
 }
