@@ -1,10 +1,7 @@
 # Notes
 
 ## Open questions about the spec
-- **Should the average have typical timing, as well as typical values?** It keeps the timing of the
-  start that's nearest in value, and timing only breaks exact ties. So among eight cycles of slightly
-  varying height, one with odd timing sets the average's about one time in eight. Moving each sample
-  to its median time would mend that, but would change most averages.
+None.
 
 ## Rules that must always hold
 1. The pairing covers every sample of both series, and never goes backward.
@@ -18,13 +15,16 @@
    within my limits. My `mean` is never given an empty list.
 8. No data makes the package panic or run forever.
 9. Each series counts once toward each sample of the average, however long it lingers there.
+10. One odd series among several that agree never sets the average's timing, wherever it is in my
+    list, unless my limits or my distance rule out theirs.
 
 ## Other rules
 - Two empty series have an empty pairing. An empty series and another have none.
 - Among equally cheap pairings, one that moves on in both series is preferred, working back from the
   end, and then one that moves on in the second. So a series is paired with itself sample by sample.
   If two totals only tie because they were rounded, either pairing may be taken.
-- A bad distance is only noticed between samples within the limit on drift.
+- A bad distance is only noticed between samples within the limit on drift, though `average` also asks
+  for distances up to about twice as far out.
 - Of two middle partners, a marker goes to the earlier.
 - Pace is counted in samples, so both series are taken to have the same sampling rate. A recording
   that's slower throughout is reported as slower.
@@ -32,7 +32,8 @@
   the whole pause `different`.
 - A difference in value ends a change of pace, and the parts on each side are judged separately.
 - `min_ratio` is rounded down to a multiple of 2^-32, so 55 samples against 50 reach a ratio of 1.1.
-- Of two middle lengths, the average has the shorter.
+- Of two middle lengths, the average has the shorter. Where the limits change its length, each moment
+  goes to the sample nearest its stretched position.
 - Of starts that are equally near in value, `average` takes the one that needs the least lingering,
   and then the one that it tried first.
 - `average` fails, and leaves nothing out, if it's given no series, a bad sample, a series that's

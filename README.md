@@ -42,7 +42,7 @@ An infinite distance keeps those two from being paired. Positions count from 0.
 | `align(first, second, distance, limits)` | Returns the cheapest `Alignment`, with its `pairs`, their `distances` and their `total`. It fails with `:no_pairing` if none fits the limits, `:bad_distance` for one that's negative or NaN, `:infinite_total` if no pairing that fits has a finite total, or `:too_long` for 2^31 samples or more. |
 | `alignment.carry_to_second(markers)`, `carry_to_first(markers)` | Carries positions to the other series. A sample with several partners goes to the middle one. It fails for a position outside the series. |
 | `alignment.stretches(tolerance, change)` | Divides both series into stretches where the second is `alike`, `faster`, `slower` or `different`. Each has its span in both series, its `speed()` and its `max_distance`. |
-| `average(series, distance, mean, limits, effort)` | Returns a typical series of about the median length. For each of its samples, each series gives one value, which is the `mean` of its own samples that were paired with that one, and the sample is the `mean` of those values. It refines one of the series, and keeps that one's timing, so a better average may exist. It passes over a guess that an infinite distance rules out, and fails if that leaves none. |
+| `average(series, distance, mean, limits, effort)` | Returns a typical series of about the median length. For each of its samples, each series gives one value, which is the `mean` of its own samples that were paired with that one, and the sample is the `mean` of those values. It moves one of the series to the median timing and refines it, so a better average may exist. It passes over a guess that an infinite distance rules out, and fails if that leaves none. |
 
 | Option | Default | Meaning |
 |-|-|-|
@@ -59,6 +59,10 @@ An infinite distance keeps those two from being paired. Positions count from 0.
   defaults that you can change.
 - A change of pace is reported whenever a run of pairs with no real difference meets both thresholds.
   Some of that run is then called faster or slower, though maybe not all of it.
+- Each moment of the average, such as a peak or the end of a phase, comes at the median of its
+  positions in the series, counted in samples from their start. Of two middle positions, it takes the
+  earlier. If the limits move the average's length away from the median, the timing stretches evenly
+  with it. If the median timing is ruled out, the average keeps the timing of one of the series.
 - `average` doesn't look beyond the series for a start. Where infinite distances rule out every start
   that it tries, it fails, though an average may exist.
 - The total is exact, so a large `max_stretch` that binds is slow: 3,000 samples take over 10 seconds
@@ -130,5 +134,5 @@ In your own project, `stet prove deps` checks them again. But a `must not panic`
 - Where a change of pace begins and ends, `speed()`, and that `stretches` is quick on long series.
 - That `average` succeeds on good data, that more effort doesn't lose an average to an infinite
   distance, and that a reason of `:bad_distance` or `:infinite_total` is true.
-- That the average resembles the series: its length, and its choice of starts and rounds.
+- That the average resembles the series: its length, its timing, and its choice of starts and rounds.
 - The values of `arithmetic_mean` and the two distances.

@@ -36,8 +36,8 @@ AverageError is Shown {
 
 // Returns a typical series. For each of its samples, each series gives the `mean` of its own that
 // were paired with that one, and the sample is the `mean` of those values. `mean` is never given an
-// empty list. The result has the median length, or the nearest that the limits allow. It's found by
-// refining a guess, so a better one may exist.
+// empty list. The result has the median length and timing, as far as the limits and the distance
+// allow. It's found by refining a guess, so a better one may exist.
 pub fn average<T: Owned + Copy>(
   series: [List<T>],
   distance: pure fn(T, T) -> F64,
@@ -101,30 +101,34 @@ pub fn average<T: Owned + Copy>(
   var indexes = List.filled_by(series.size, index => index)
   indexes.sort_by(index => (series[index].size - length).abs())
 
-  var starts = List<Guess<T>>(), obstacles = List<Size>()
+  var starts = List<(Size, Guess<T>)>(), obstacles = List<Size>()
   for tried, index in indexes.first_items(effort.max_starts) {
     invariant starts.size + obstacles.size >= tried
-    invariant every start in starts {
-      start.refined.size == length and is_average(start.refined, series, mean, limits)
+    invariant every (source, start) in starts {
+      source < series.size
+        and start.samples.size == length
+        and is_average(start.refined, series, mean, limits)
     }
 
     guess = resampled(series[index], length)
     start = assess(guess, series, distance, mean, limits, edit obstacles) else continue
-    starts.push(start)
+    starts.push((index, start))
   }
 
-  // The answer comes from the nearest start whose first round can be aligned. It keeps that start's
-  // timing, so a tie goes to the one that needs the least lingering, which takes the fewest pairs.
-  starts.sort_by(start => (start.total, start.pair_count))
-  for tried, start in starts {
+  // The answer comes from the nearest start whose first round can be aligned. It may have to keep
+  // that start's timing, so a tie goes to the one that lingers least, which takes the fewest pairs.
+  starts.sort_by(((_, start)) => (start.total, start.pair_count))
+  for tried, (index, start) in starts {
     invariant not obstacles.is_empty() or tried == 0 and not starts.is_empty()
 
     // The first round is always kept, or the answer could be just one of the series.
-    var best = assess(start.refined, series, distance, mean, limits, edit obstacles) else continue
+    guesses = retimed_guesses(start, series[index], series, distance, mean, limits, effort)
+    var best =
+      first_round(guesses, start, series, distance, mean, limits, edit obstacles) else continue
     for _ in 1..effort.max_rounds {
       invariant best.samples.size == length and is_average(best.samples, series, mean, limits)
       invariant every other in series { can_align(best.samples, other, distance, limits) }
-      invariant best.refined.size == length and is_average(best.refined, series, mean, limits)
+      invariant is_average(best.refined, series, mean, limits)
 
       next = assess(best.refined, series, distance, mean, limits, edit obstacles) else break
       if next.total >= best.total { break }
@@ -199,9 +203,35 @@ type Position = Int where 0 <= it < limits.max_samples
 // The first and the last of the samples that one sample is paired with.
 data Partners { first: Position, last: Position }
 
-// A guess at the average, its total distance and number of pairs with all the series, and the guess
-// that follows it.
-data Guess<T: Owned> { samples: List<T>, total: F64, pair_count: i128, refined: List<T> }
+// A guess at the average, and what came of aligning it with all the series.
+data Guess<T: Owned> {
+  samples: List<T>,
+  total: F64,
+  pair_count: i128,
+  timing: List<Partners>,
+
+  // The guess that follows it.
+  refined: List<T>,
+} where timing.size == samples.size and refined.size == samples.size
+
+// Refines the first of the guesses that isn't ruled out, or else the fallback. Returns none if
+// that's ruled out too.
+fn first_round<T: Owned + Copy>(
+  guesses: [List<T>],
+  fallback: Guess<T>,
+  series: [List<T>],
+  distance: pure fn(T, T) -> F64,
+  mean: pure fn([T]) -> T,
+  limits: Limits,
+  edit obstacles: List<Size>,
+) -> Guess<T>? fails AverageError {
+  for guess in guesses {
+    moved = assess(guess, series, distance, mean, limits, edit obstacles) else continue
+    return assess(moved.refined, series, distance, mean, limits, edit obstacles) else continue
+  }
+
+  assess(fallback.refined, series, distance, mean, limits, edit obstacles)
+}
 
 // Returns none if a series can only be aligned with this guess at an infinite total, and adds that
 // series' index to the obstacles. Another guess may still do.
@@ -220,7 +250,6 @@ fn assess<T: Owned + Copy>(
 
   claim if succeeds and result is some(guess) {
     identical(guess.samples, samples)
-      and guess.refined.size == samples.size
       and is_average(guess.refined, series, mean, limits)
       and every other in series { can_align(samples, other, distance, limits) }
   }
@@ -253,7 +282,7 @@ fn assess<T: Owned + Copy>(
   }
 
   refined = List.filled_by(samples.size, at => mean_of_means(at, partners, series, mean))
-  Guess { samples, total, pair_count, refined }
+  Guess { samples, total, pair_count, timing: median_timing(partners), refined }
 }
 
 // The partners of each sample of the first series.

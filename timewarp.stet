@@ -3,7 +3,7 @@
 
 pub module
 
-part markers, stretches, pace, average, proofs/stretches, proofs/pace, proofs/average
+part markers, stretches, pace, average, timing, proofs/stretches, proofs/pace, proofs/average
 
 import ./limits { Grid, Length }
 import ./pairing { can_pair, fits, total_distance }

@@ -1,5 +1,5 @@
 import random
-import timewarp { Effort, Limits, arithmetic_mean, average }
+import timewarp { Effort, Limits, align, arithmetic_mean, average }
 import ./average as averaging { cycle, expect_typical, phase_distance, typical }
 
 test "one early recording doesn't set the timing, though its height is the most typical" {
@@ -78,6 +78,40 @@ test "each phase ends at its median position, for any heights, number and effort
   wanted = median_cycle(cycles)
   expect rounded(typical(roughened(cycles, edit rng), effort: effort)) == wanted
   expect average(cycles, phase_distance, arithmetic_mean, effort: effort) == wanted
+}
+
+fn can_match(samples: [F64], other: [F64], limits: Limits) -> Bool {
+  _ = align(samples, other, phase_distance, limits) catch _ { return false }
+  true
+}
+
+// The cycles needn't be within the limits of each other.
+test "the timing is the median whenever that's within the limits of every cycle" {
+  var rng = random.new(1), tried = 0
+  limits = each(
+    Limits { max_stretch: 2 },
+    Limits { max_stretch: 3 },
+    Limits { max_drift: 1 },
+    Limits { max_stretch: 3, max_drift: 2 },
+  )
+
+  while tried < 100 {
+    cycles = List.filled_by(2 + rng.below(4), _ => draw_cycle(1, 6, edit rng))
+    wanted = median_cycle(cycles)
+    if not cycles.all(other => can_match(wanted, other, limits)) { continue }
+    expect typical(cycles, limits) == wanted
+    tried += 1
+  }
+}
+
+test "a bad distance beyond the limit on drift doesn't make it fail" {
+  ramp: List<F64> = [0, 1, 2, 3, 4]
+  expect average(
+    [ramp, ramp],
+    (a, b) => if (a - b).abs() <= 1.0 { (a - b).abs() } else { F64.nan() },
+    arithmetic_mean,
+    Limits { max_drift: 1 },
+  ) == ramp
 }
 
 test "if the limits make the average longer, its timing stretches evenly" (seed: u32) {
