@@ -36,6 +36,8 @@ None.
   goes to the sample nearest its stretched position.
 - Of starts that are equally near in value, `average` takes the one that needs the least lingering,
   and then the one that it tried first.
+- A round after the first is only kept if it lowers the total, and takes the average no further from
+  the median timing.
 - `average` fails, and leaves nothing out, if it's given no series, a bad sample, a series that's
   too long or lengths that no one series could be paired with, or if it meets a bad distance.
 - `average` passes over a guess that some series can only be aligned with at an infinite total. If no

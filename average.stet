@@ -132,6 +132,9 @@ pub fn average<T: Owned + Copy>(
 
       next = assess(best.refined, series, distance, mean, limits, edit obstacles) else break
       if next.total >= best.total { break }
+
+      // A series that the limits keep out of step would pull the timing further with each round.
+      if next.timing_error(distance, mean) > best.timing_error(distance, mean) { break }
       best = next
     }
 

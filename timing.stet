@@ -41,6 +41,23 @@ fn retimed_guesses<T: Owned + Copy>(
   if timing == start.timing { [guess] } else { [retimed(whole, timing, length, mean), guess] }
 }
 
+// How far a guess is from what it would be at the median timing. It's measured by the distance, so
+// that a shift in a flat part, which may only follow the noise, counts for little.
+fn Guess.timing_error<T: Owned + Copy>(
+  self,
+  distance: pure fn(T, T) -> F64,
+  mean: pure fn([T]) -> T,
+) -> F64 {
+  proved require 1 <= @samples.size < 1 << 31
+
+  var error = 0.0
+  for at, sample in retimed(@samples, @timing, @samples.size, mean) {
+    error += distance(@samples[at], sample)
+  }
+
+  error
+}
+
 // Where each sample of a guess is in the series: the medians of where its partners begin and end.
 fn median_timing(partners: [List<Partners>]) -> List<Partners> {
   proved require not partners.is_empty() and every own in partners { own.size == partners[0].size }

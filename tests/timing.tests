@@ -161,3 +161,8 @@ test "one late cycle of a noisy press doesn't make the average late" {
     expect_press_on_time(Limits { max_stretch: 3 }, edit rng)
   }
 }
+
+test "nor does it pull the average along, round by round, if the limits keep it out of step" {
+  var rng = random.new(1)
+  for _ in 0..5 { expect_press_on_time(Limits { max_drift: 20 }, edit rng) }
+}
