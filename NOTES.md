@@ -34,8 +34,9 @@ None.
 - `min_ratio` is rounded down to a multiple of 2^-32, so 55 samples against 50 reach a ratio of 1.1.
 - Of two middle lengths, the average has the shorter. Where the limits change its length, each moment
   goes to the sample nearest its stretched position.
-- Of starts that are equally near in value, `average` takes the one that needs the least lingering,
-  and then the one that it tried first.
+- `average` takes the start that's nearest in value. A tie goes to the one nearest the median timing,
+  and then to the one that it tried first. If the median timing is ruled out, it takes the start
+  that's nearest to that timing and isn't.
 - A round after the first is only kept if it lowers the total, and takes the average no further from
   the median timing.
 - `average` fails, and leaves nothing out, if it's given no series, a bad sample, a series that's

@@ -115,16 +115,24 @@ pub fn average<T: Owned + Copy>(
     starts.push((index, start))
   }
 
-  // The answer comes from the nearest start whose first round can be aligned. It may have to keep
-  // that start's timing, so a tie goes to the one that lingers least, which takes the fewest pairs.
-  starts.sort_by(((_, start)) => (start.total, start.pair_count))
+  // The start that's nearest in value is moved to the median timing. If that's ruled out, the one
+  // that's nearest in timing is taken as it is. If that is too, the next of each is tried.
+  starts.sort_by(((_, start)) => (start.total, start.total_shift))
+  fallbacks = starts.map(((_, start)) => start).sorted_by(start => start.total_shift)
   for tried, (index, start) in starts {
     invariant not obstacles.is_empty() or tried == 0 and not starts.is_empty()
 
     // The first round is always kept, or the answer could be just one of the series.
     guesses = retimed_guesses(start, series[index], series, distance, mean, limits, effort)
-    var best =
-      first_round(guesses, start, series, distance, mean, limits, edit obstacles) else continue
+    var best = first_round(
+      guesses,
+      fallbacks[tried],
+      series,
+      distance,
+      mean,
+      limits,
+      edit obstacles,
+    ) else continue
     for _ in 1..effort.max_rounds {
       invariant best.samples.size == length and is_average(best.samples, series, mean, limits)
       invariant every other in series { can_align(best.samples, other, distance, limits) }
@@ -210,8 +218,8 @@ data Partners { first: Position, last: Position }
 data Guess<T: Owned> {
   samples: List<T>,
   total: F64,
-  pair_count: i128,
   timing: List<Partners>,
+  total_shift: i128,
 
   // The guess that follows it.
   refined: List<T>,
@@ -266,9 +274,9 @@ fn assess<T: Owned + Copy>(
       and reason != :too_long
   }
 
-  var partners = List<List<Partners>>(), total = 0.0, pair_count: i128 = 0
+  var partners = List<List<Partners>>(), total = 0.0
   for index, other in series {
-    invariant partners.size == index and 0 <= pair_count <= index * (1 << 56)
+    invariant partners.size == index
     invariant every done, own in partners {
       own.size == samples.size and are_partners(own, series[done].size, limits)
     }
@@ -280,12 +288,12 @@ fn assess<T: Owned + Copy>(
     }
 
     total += alignment.total
-    pair_count += alignment.pairs.size
     partners.push(alignment.partners())
   }
 
   refined = List.filled_by(samples.size, at => mean_of_means(at, partners, series, mean))
-  Guess { samples, total, pair_count, timing: median_timing(partners), refined }
+  timing = median_timing(partners)
+  Guess { samples, total, timing, total_shift: total_shift(timing), refined }
 }
 
 // The partners of each sample of the first series.

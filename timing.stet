@@ -58,6 +58,18 @@ fn Guess.timing_error<T: Owned + Copy>(
   error
 }
 
+// How far the samples of a guess would have to move to have this timing, added up.
+fn total_shift(timing: [Partners]) -> i128 {
+  proved require 1 <= timing.size <= limits.max_samples
+
+  var total: i128 = 0
+  for at, own in timing {
+    total += (own.first - rescaled(at, timing.size, duration(timing))).abs()
+  }
+
+  total
+}
+
 // Where each sample of a guess is in the series: the medians of where its partners begin and end.
 fn median_timing(partners: [List<Partners>]) -> List<Partners> {
   proved require not partners.is_empty() and every own in partners { own.size == partners[0].size }

@@ -1,6 +1,6 @@
 import random
 import timewarp { Effort, Limits, align, arithmetic_mean, average }
-import ./average as averaging { cycle, expect_typical, phase_distance, typical }
+import ./average as averaging { cycle, expect_typical, near_distance, phase_distance, typical }
 
 test "one early recording doesn't set the timing, though its height is the most typical" {
   expect_typical(
@@ -43,6 +43,13 @@ test "if the median timing is ruled out, the average has one that isn't" {
   series.insert(each(0..=4), step_up(6))
   if each(false, true) { series.reverse() }
   expect average(series, phase_distance, arithmetic_mean, Limits { max_stretch: 3 }) == step_up(6)
+}
+
+test "of the timings that are left, it has the one nearest the median, whatever the heights" {
+  var series = [2, 2, 2, 2, 6, 9].map(zeros => step_up(zeros))
+  series.insert(each(0..=6), step_up(3).map(sample => sample + 0.25))
+  expect rounded(average(series, near_distance, arithmetic_mean, Limits { max_stretch: 3 }))
+    == step_up(3)
 }
 
 // Counts up through four phases, which each last from `shortest` to `longest` samples.
