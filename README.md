@@ -50,7 +50,7 @@ An infinite distance keeps those two from being paired. Positions count from 0.
 | `Limits.max_drift` | none | How far the pairing may stray from an even stretch of one series over the other, in samples of the longer. Set it for long series. |
 | `tolerance` | | Paired samples that are further apart than this are `different`, whatever the pace. |
 | `PaceChange.min_ratio`, `min_shift` | 1.25, 5 | A stretch is faster or slower only if one series takes this many times as long, and this many samples more. No part of an `alike` stretch meets both. |
-| `Effort.max_starts`, `max_rounds` | 8, 20 | How many series `average` tries as its first guess, and how often it refines the best. |
+| `Effort.max_starts`, `max_rounds` | 8, 20 | How many series `average` tries as its first guess, and how often it refines the best. With fewer than 3 starts, a moment that your limits keep the start from reaching may miss its median position. |
 
 ## Rules and limits
 - `max_stretch` and `max_drift` are the only limits on stretching, and both are off unless you set them.
@@ -77,7 +77,8 @@ seconds and 550 MB with a drift of 50 and a stretch of 3. The time also grows wi
 limit of 3 doubles it, 100 takes 30 times as long, and 500 about 150 times. Without `max_drift`, the
 limit also takes 16 bytes or more times `max_stretch` for each sample of the second series. A limit
 above 8 costs nothing if the cheapest pairing obeys it anyway. `average` aligns every series once for
-each start and each round.
+each start and each round, and usually once more for the timing. Under limits it may also do so with
+no `max_stretch` and twice the `max_drift`, which takes twice the memory.
 
 ## What's proved
 **The pairing**

@@ -3,7 +3,7 @@
 
 part of timewarp
 
-// Each start and each round costs one alignment for every series.
+// Each start and each round costs one alignment for every series, and the timing one or two more.
 pub data Effort {
   // How many of the series to try as the first guess. Those nearest the typical length come first.
   max_starts: Positive = 8,
@@ -123,7 +123,7 @@ pub fn average<T: Owned + Copy>(
     invariant not obstacles.is_empty() or tried == 0 and not starts.is_empty()
 
     // The first round is always kept, or the answer could be just one of the series.
-    guesses = retimed_guesses(start, series[index], series, distance, mean, limits, effort)
+    guesses = retimed_guesses(start, index, series, distance, mean, limits, effort)
     var best = first_round(
       guesses,
       fallbacks[tried],

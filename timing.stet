@@ -3,42 +3,53 @@
 part of timewarp
 
 // The guesses that a start gives once it's moved to the median timing, with the likeliest first.
+// There are none if it has that timing already. It was made from the series at index `source`.
 fn retimed_guesses<T: Owned + Copy>(
   start: Guess<T>,
-  source: [T],
+  source: Size,
   series: [List<T>],
   distance: pure fn(T, T) -> F64,
   mean: pure fn([T]) -> T,
   limits: Limits,
   effort: Effort,
 ) -> List<List<T>> {
-  proved require not series.is_empty() and 1 <= source.size < 1 << 31
+  proved require source < series.size and 1 <= series[source].size < 1 << 31
   proved require 1 <= start.samples.size < 1 << 31
   claim every guess in result { guess.size == start.samples.size }
 
-  length = start.samples.size
-  guess = retimed(start.samples, start.timing, length, mean)
-
-  // The limits may keep the start from reaching a moment in another series, though both are within
-  // them of the median timing. So it's aligned again, with no limit on stretching, and twice the
-  // drift plus a sample for rounding. Beside a single start, that drift would take too long.
-  var wider = Limits { max_drift: limits.max_drift }
-  if limits.max_drift is some(drift) and min(effort.max_starts, series.size) > 1 {
-    wider.max_drift = Size.of(2 * drift + 1)
+  var guesses = List<List<T>>()
+  if start.total_shift > 0 {
+    guesses.push(retimed(start.samples, start.timing, start.samples.size, mean))
   }
 
-  if wider == limits { return [guess] }
+  // The limits may keep the start from reaching a moment in another series, though both are within
+  // them of the median timing. Looking further would take too long beside only a start or two.
+  if start.total == 0.0 or effort.max_starts < 3 { return guesses }
+  wider = widened(limits) else return guesses
 
   // The start may have left out a brief peak of its source, so that's used, unless it's very long.
-  whole = resampled(source, min(source.size, 2 * duration(start.timing)))
-
-  // A bad distance beyond the caller's limits is no reason to fail.
-  partners = series.map(other => align(whole, other, distance, wider).partners()) catch _ {
-    return [guess]
+  whole = resampled(series[source], min(series[source].size, 2 * duration(start.timing)))
+  partners = List.filled_by(series.size, index => {
+    needed = if index == source { Limits { max_drift: 0 } } else { wider }
+    align(whole, series[index], distance, needed).partners()
+  }) catch _ {
+    // A bad distance beyond the caller's limits is no reason to fail.
+    return guesses
   }
 
   timing = median_timing(partners)
-  if timing == start.timing { [guess] } else { [retimed(whole, timing, length, mean), guess] }
+  if timing != start.timing {
+    guesses.insert(0, retimed(whole, timing, start.samples.size, mean))
+  }
+
+  guesses
+}
+
+// Limits that leave room to pair two series that are each within these of a third. The extra sample
+// is for rounding. Returns none if these are wide enough: with no drift, every pairing is even.
+fn widened(limits: Limits) -> Limits? {
+  drift = limits.max_drift else return if limits.max_stretch is none { none } else { Limits {} }
+  if drift == 0 { none } else { Limits { max_drift: Size.of(2 * drift + 1) } }
 }
 
 // How far a guess is from what it would be at the median timing. It's measured by the distance, so
@@ -75,14 +86,22 @@ fn median_timing(partners: [List<Partners>]) -> List<Partners> {
   proved require not partners.is_empty() and every own in partners { own.size == partners[0].size }
   claim result.size == partners[0].size
 
-  List.filled_by(partners[0].size, at => Partners {
-    first: median(partners.map(own => own[at].first)),
-    last: median(partners.map(own => own[at].last)),
-  })
+  var firsts: List<Position> = List.filled(partners.size, 0), lasts = copy firsts
+  var timing = List<Partners>()
+  for at in 0..partners[0].size {
+    for index, own in partners {
+      firsts[index] = own[at].first
+      lasts[index] = own[at].last
+    }
+
+    timing.push(Partners { first: median(edit firsts), last: median(edit lasts) })
+  }
+
+  timing
 }
 
-// Of two middle positions, it's the earlier.
-fn median(take positions: List<Position>) -> Position {
+// Sorts the positions, and returns the middle one, or the earlier of the middle two.
+fn median(edit positions: [Position]) -> Position {
   proved require not positions.is_empty()
 
   positions.sort()

@@ -114,11 +114,11 @@ test "the timing is the median whenever that's within the limits of every cycle"
 test "a bad distance beyond the limit on drift doesn't make it fail" {
   ramp: List<F64> = [0, 1, 2, 3, 4]
   expect average(
-    [ramp, ramp],
-    (a, b) => if (a - b).abs() <= 1.0 { (a - b).abs() } else { F64.nan() },
+    [ramp, ramp.map(sample => sample + 0.5)],
+    (a, b) => if (a - b).abs() <= 2.0 { (a - b) * (a - b) } else { F64.nan() },
     arithmetic_mean,
     Limits { max_drift: 1 },
-  ) == ramp
+  ) == ramp.map(sample => sample + 0.25)
 }
 
 test "if the limits make the average longer, its timing stretches evenly" (seed: u32) {
