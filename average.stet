@@ -236,6 +236,30 @@ fn first_round<T: Owned + Copy>(
   limits: Limits,
   edit obstacles: List<Size>,
 ) -> Guess<T>? fails AverageError {
+  spec length = fallback.samples.size
+  proved require not series.is_empty() and 1 <= length < 1 << 31
+  proved require every other in series {
+    other.size < 1 << 31 and can_pair(length, other.size, limits)
+  }
+
+  proved require every guess in guesses { guess.size == length }
+  proved require is_average(fallback.refined, series, mean, limits)
+  claim if succeeds and result is some(first) {
+    first.samples.size == length
+      and is_average(first.samples, series, mean, limits)
+      and is_average(first.refined, series, mean, limits)
+      and every other in series { can_align(first.samples, other, distance, limits) }
+  }
+
+  claim if succeeds and result is none { not obstacles.is_empty() }
+  claim every index in obstacles { index < series.size or (old obstacles).has(index) }
+  claim if fails {
+    fails :cannot_align(index, reason)
+      and index < series.size
+      and reason != :no_pairing
+      and reason != :too_long
+  }
+
   for guess in guesses {
     moved = assess(guess, series, distance, mean, limits, edit obstacles) else continue
     return assess(moved.refined, series, distance, mean, limits, edit obstacles) else continue
@@ -254,7 +278,7 @@ fn assess<T: Owned + Copy>(
   limits: Limits,
   edit obstacles: List<Size>,
 ) -> Guess<T>? fails AverageError {
-  proved require not series.is_empty() and samples.size < 1 << 31
+  proved require not series.is_empty() and 1 <= samples.size < 1 << 31
   proved require every other in series {
     other.size < 1 << 31 and can_pair(samples.size, other.size, limits)
   }
