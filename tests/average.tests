@@ -284,7 +284,7 @@ fn spread(samples: [F64], series: [List<F64>], limits: Limits) -> F64 {
   total
 }
 
-test "the average is as near to the series as any of them is, and rounds help" (
+test "rounds help, and with no lingering the average is as near as any of the series" (
   values: [[u8; 6]; 4],
 ) {
   series = values.map(samples => samples.map(value => F64(value)))
@@ -293,7 +293,23 @@ test "the average is as near to the series as any of them is, and rounds help" (
   expect spread(typical(series, limits), series, limits) <= rough
 
   // The mean is rounded, so it can miss the best value by a little.
-  for samples in series { expect rough <= spread(samples, series, limits) + 1e-6 }
+  even = Limits { max_stretch: 1 }
+  plain = spread(typical(series, even, Effort { max_rounds: 1 }), series, even)
+  for samples in series { expect plain <= spread(samples, series, even) + 1e-6 }
+}
+
+// The total counts each pair, and the average counts each series.
+test "a series that lingers counts once, even if that leaves the average further from them all" {
+  series: List<List<F64>> = [
+    [0, 0, 0, 0, 0, 0],
+    [0, 0, 0, 0, 0, 0],
+    [0, 0, 0, 2, 5, 0],
+    [0, 0, 0, 0, 2, 0],
+  ]
+  limits = Limits { max_stretch: 3 }
+  result = typical(series, limits, Effort { max_rounds: 1 })
+  expect result == [0.0, 0.0, 0.0, 0.0, (3.5 + 2.0) / 4.0, 0.0]
+  expect spread(result, series, limits) > spread(series[3], series, limits)
 }
 
 // A mean doesn't minimize absolute differences, so with those a round can make the guess worse.
