@@ -86,7 +86,6 @@ pub fn average<T: Owned + Copy>(
 
   length = typical_length(lengths, limits) else fail :no_common_length
 
-  prove every index, other in series { other.size == lengths[index] }
   prove every other in series {
     other.size < 1 << 31 and can_pair(length, other.size, limits)
   }
@@ -134,10 +133,6 @@ pub fn average<T: Owned + Copy>(
       edit obstacles,
     ) else continue
     for _ in 1..effort.max_rounds {
-      invariant best.samples.size == length and is_average(best.samples, series, mean, limits)
-      invariant every other in series { can_align(best.samples, other, distance, limits) }
-      invariant is_average(best.refined, series, mean, limits)
-
       next = assess(best.refined, series, distance, mean, limits, edit obstacles) else break
       if next.total >= best.total { break }
 

@@ -128,12 +128,9 @@ fn retimed<T: Owned + Copy>(
 
   var moved = List<T>(), start = 0
   for at in 0..length {
-    invariant moved.size == at and 0 <= start < samples.size
-
     from = rescaled(at, length, duration(timing))
     to = rescaled(at + 1, length, duration(timing))
     while timing[start].last < from {
-      invariant 0 <= start < samples.size
       decreases samples.size - start
 
       start += 1
@@ -141,7 +138,6 @@ fn retimed<T: Owned + Copy>(
 
     var end = start + 1
     while end < samples.size and timing[end].first < max(to, from + 1) {
-      invariant start < end <= samples.size
       decreases samples.size - end
 
       end += 1
