@@ -24,14 +24,20 @@ fn retimed_guesses<T: Owned + Copy>(
 
   // The limits may keep the start from reaching a moment in another series, though both are within
   // them of the median timing. Looking further would take too long beside only a start or two.
-  if start.total == 0.0 or effort.max_starts < 3 { return guesses }
-  wider = widened(limits) else return guesses
+  // With no drift at all, every pairing is even, and there's nothing to find.
+  may_bind = limits != Limits {} and limits.max_drift != 0 and start.total > 0.0
+  if not may_bind or effort.max_starts < 3 { return guesses }
 
   // The start may have left out a brief peak of its source, so that's used, unless it's very long.
   whole = resampled(series[source], min(series[source].size, 2 * duration(start.timing)))
   partners = List.filled_by(series.size, index => {
-    needed = if index == source { Limits { max_drift: 0 } } else { wider }
-    align(whole, series[index], distance, needed).partners()
+    other = series[index]
+    if index == source {
+      return align(whole, other, distance, Limits { max_drift: 0 }).partners()
+    }
+
+    wider = widened(limits, max(start.samples.size, other.size), whole.size)
+    align(whole, other, distance, wider).partners()
   }) catch _ {
     // A bad distance beyond the caller's limits is no reason to fail.
     return guesses
@@ -45,11 +51,12 @@ fn retimed_guesses<T: Owned + Copy>(
   guesses
 }
 
-// Limits that leave room to pair two series that are each within these of a third. The extra sample
-// is for rounding. Returns none if these are wide enough: with no drift, every pairing is even.
-fn widened(limits: Limits) -> Limits? {
-  drift = limits.max_drift else return if limits.max_stretch is none { none } else { Limits {} }
-  if drift == 0 { none } else { Limits { max_drift: Size.of(2 * drift + 1) } }
+// Limits that leave room to pair two series that are each within these of a third, with a sample
+// more for rounding. Drift is counted in samples of the longer series, so it grows if that does.
+fn widened(limits: Limits, longer: Positive, new_length: Size) -> Limits {
+  drift = limits.max_drift else return Limits {}
+  wider = (2 * drift + 1).mul_div(max(longer, new_length), longer, :ceiling) else return Limits {}
+  Limits { max_drift: Size.of(wider) }
 }
 
 // How far a guess is from what it would be at the median timing. It's measured by the distance, so

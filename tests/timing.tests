@@ -111,6 +111,13 @@ test "the timing is the median whenever that's within the limits of every cycle"
   }
 }
 
+test "one very long recording doesn't set the timing under a limit on drift" {
+  usual = cycle([6, 2, 2, 2])
+  var cycles = List.filled_by(7, index => usual.map(phase => phase + 0.01 * F64(index)))
+  cycles.insert(each(0..=7), cycle([6, 7, 7, 8]).map(phase => phase + 0.03))
+  expect rounded(typical(cycles, Limits { max_drift: 2 })) == usual
+}
+
 test "a bad distance beyond the limit on drift doesn't make it fail" {
   ramp: List<F64> = [0, 1, 2, 3, 4]
   expect average(
