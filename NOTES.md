@@ -1,7 +1,11 @@
 # Notes
 
 ## Open questions about the spec
-None.
+- **Do limits "rule out" a timing that one series can only be paired with out of step?** They're taken
+  to. The average still aims at the median, but that series has to count, so it blurs the moments that
+  it can't reach. One press cycle in eight that's 25 samples late, under a `max_drift` of 10, makes the
+  average's rise 2 or 3 samples late. If it's also the only start, it can shift whole phases. Leaving it
+  out would break rule 7.
 
 ## Rules that must always hold
 1. The pairing covers every sample of both series, and never goes backward.
@@ -24,7 +28,7 @@ None.
   end, and then one that moves on in the second. So a series is paired with itself sample by sample.
   If two totals only tie because they were rounded, either pairing may be taken.
 - A bad distance is only noticed between samples within the limit on drift, though `average` also asks
-  for distances up to about twice as far out.
+  for distances further out.
 - Of two middle partners, a marker goes to the earlier.
 - Pace is counted in samples, so both series are taken to have the same sampling rate. A recording
   that's slower throughout is reported as slower.

@@ -62,7 +62,9 @@ An infinite distance keeps those two from being paired. Positions count from 0.
 - Each moment of the average, such as a peak or the end of a phase, comes at the median of its
   positions in the series, counted in samples from their start. Of two middle positions, it takes the
   earlier. If the limits move the average's length away from the median, the timing stretches evenly
-  with it. If the median timing is ruled out, the average keeps the timing of one of the series.
+  with it. If an infinite distance rules out the median timing, the average starts from the timing of
+  one of the series instead.
+- A series that your limits keep out of step still counts, and blurs the moments that it can't reach.
 - `average` doesn't look beyond the series for a start. Where infinite distances rule out every start
   that it tries, it fails, though an average may exist.
 - The total is exact, so a large `max_stretch` that binds is slow: 3,000 samples take over 10 seconds
@@ -78,7 +80,7 @@ limit of 3 doubles it, 100 takes 30 times as long, and 500 about 150 times. With
 limit also takes 16 bytes or more times `max_stretch` for each sample of the second series. A limit
 above 8 costs nothing if the cheapest pairing obeys it anyway. `average` aligns every series once for
 each start and each round, and usually once more for the timing. Under limits it may also do so with
-no `max_stretch` and twice the `max_drift`, which takes twice the memory.
+no `max_stretch` and about twice the `max_drift`, which takes twice the memory.
 
 ## What's proved
 **The pairing**
