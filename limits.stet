@@ -1,10 +1,14 @@
-// The limits on stretching, and which pairs of samples they leave open.
+// The limits on stretching, which pairs of samples they leave open, and the price of lingering.
 
 // The search keeps a count of samples in 32 bits for each pair that it tries.
 pub const max_samples = 0x7fff_ffff
 
 pub type Length = Int where 1 <= it <= max_samples
 pub type Positive = Int where it >= 1
+
+// What it costs for one series to stay on its sample while the other moves on by one. It's in the
+// units of the distance.
+pub type Price = F64 where 0.0 <= it <= F64.max_value()
 
 // A limit that's none isn't applied.
 pub data Limits {
@@ -37,8 +41,8 @@ pub data Span { start: Size, end: Size } where start <= end
 pub fn Span.size(self) -> Size { @end - @start }
 
 // Every pair of samples, with a row for each sample of the first series and a column for each of
-// the second.
-pub data Grid { rows: Length, columns: Length, limits: Limits }
+// the second. Each step along a row or down a column costs the price.
+pub data Grid { rows: Length, columns: Length, limits: Limits, price: Price = 0.0 }
 
 // Whether a cell is in the grid, and within the limit on drift.
 pub spec fn Grid.is_open(self, row: Int, column: Int) -> Bool {

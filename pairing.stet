@@ -1,7 +1,7 @@
 // What a pairing is, when it fits the limits, and what it costs. The package's claims are written
 // in these terms. Only Pair is compiled.
 
-import ./limits { Limits }
+import ./limits { Limits, Price }
 
 // A position in the first series, and one in the second.
 pub data Pair { first: Size, second: Size }
@@ -14,6 +14,12 @@ pub spec fn is_step(from: Pair, to: Pair) -> Bool {
 // A step on which one series stays where it is.
 pub spec fn lingers(from: Pair, to: Pair) -> Bool {
   from.first == to.first or from.second == to.second
+}
+
+pub spec fn lingering_steps(pairs: [Pair]) -> Int {
+  if pairs.size < 2 { return 0 }
+  lingering_steps(pairs[..pairs.size - 1])
+    + Int(lingers(pairs[pairs.size - 2], pairs[pairs.size - 1]))
 }
 
 // Goes step by step from the first samples of two series, with these lengths, to their last.
@@ -105,21 +111,34 @@ pub spec fn total_distance(pairs: [Pair], distance: pure fn(Int, Int) -> F64) ->
   total_distance(pairs[..pairs.size - 1], distance) + distance(last.first, last.second)
 }
 
-// A step only lingers if the pairing up to it is strictly cheaper than any within the limits from
-// which both series could have moved on to the same pair.
+// The same sum, with the price added for each step that lingers, just before the distance of the
+// pair that it leads to.
+pub spec fn cost(pairs: [Pair], distance: pure fn(Int, Int) -> F64, price: Price) -> F64 {
+  last = pairs.last() else return 0.0
+  rest = pairs[..pairs.size - 1]
+  if rest.last() is some(previous) and lingers(previous, last) {
+    cost(rest, distance, price) + price + distance(last.first, last.second)
+  } else {
+    cost(rest, distance, price) + distance(last.first, last.second)
+  }
+}
+
+// A step only lingers if the pairing up to it, with the step's price, is strictly cheaper than any
+// within the limits from which both series could have moved on to the same pair.
 pub spec fn lingers_only_to_gain(
   pairs: [Pair],
   rows: Int,
   columns: Int,
   limits: Limits,
   distance: pure fn(Int, Int) -> F64,
+  price: Price,
 ) -> Bool {
   every at in 1..pairs.size {
     every other: List<Pair> {
       if lingers(pairs[at - 1], pairs[at])
           and is_pairing(other, pairs[at].first, pairs[at].second)
           and obeys(other, rows, columns, limits) {
-        total_distance(pairs[..at], distance) < total_distance(other, distance)
+        cost(pairs[..at], distance, price) + price < cost(other, distance, price)
       }
     }
   }

@@ -7,8 +7,8 @@
 
 part proofs/search
 
-import ./limits { Grid, Limits, Positive }
-import ./pairing { Pair, fits, in_column, in_row, lingers_only_to_gain, total_distance }
+import ./limits { Grid, Limits, Positive, Price }
+import ./pairing { Pair, fits, in_column, in_row, lingers_only_to_gain }
 import ./proofs/routes { best, has_valid_distances }
 import ./proofs/ties
 
@@ -17,7 +17,7 @@ pub type AlignError =
   | no_pairing
   // The distance between these two samples is negative or isn't a number.
   | bad_distance(Pair)
-  // Some pairings fit the limits, but each has an infinite distance, or a total that overflows.
+  // Some pairings fit the limits, but each has an infinite distance, or a cost that overflows.
   | infinite_total
   // A series has more than 2^31 - 1 samples.
   | too_long
@@ -34,18 +34,18 @@ pub AlignError is Shown {
   }
 }
 
-// A way to reach a cell: its total distance so far, and the number of pairs in its last block.
-data Way { cost: F64, length: Size }
+// A way to reach a cell: its cost so far, and the number of pairs in its last block.
+data Way { cost: F64, length: Int }
 
 const no_way = Way { cost: F64.infinity(), length: 1 }
 
 // Goes one cell further, by lingering or by starting a new block after a pairing that cost
 // `before`. A tie starts a new block, so that nothing is stretched for no gain.
-fn Way.advanced(self, before: F64, distance: F64) -> Way {
+fn Way.advanced(self, price: Price, before: F64, distance: F64) -> Way {
   proved require @is_short()
 
-  if @cost < before {
-    Way { cost: @cost + distance, length: @length + 1 }
+  if @cost + price < before {
+    Way { cost: @cost + price + distance, length: @length + 1 }
   } else {
     Way { cost: before + distance, length: 1 }
   }
@@ -56,30 +56,32 @@ fn Way.advanced(self, before: F64, distance: F64) -> Way {
 // keeps the cheapest whose block has at most n + 1 pairs.
 data Lane { cheapest: Way = no_way, shorter: List<Way> = [] }
 
-fn Lane.advance(edit self, max_stretch: Positive?, before: F64, distance: F64) {
+fn Lane.advance(edit self, max_stretch: Positive?, price: Price, before: F64, distance: F64) {
   proved require @shorter.size < (max_stretch else 1)
   proved require @cheapest.is_short() and every way in @shorter { way.is_short() }
   claim @shorter.size < (max_stretch else 1)
   claim if max_stretch is some(most) {
     every n in 0..most {
-      follows(@within(n + 1), (old self).within(n), before, distance)
+      follows(@within(n + 1), (old self).within(n), price, before, distance)
     }
   } else {
-    follows(@cheapest, old @cheapest, before, distance)
+    follows(@cheapest, old @cheapest, price, before, distance)
   }
 
   most = max_stretch else {
-    @cheapest = @cheapest.advanced(before, distance)
+    @cheapest = @cheapest.advanced(price, before, distance)
     return
   }
 
   if @shorter.size < most - 1 { @shorter.push(@cheapest) }
-  var way = no_way.advanced(before, distance)
+  var way = Way { cost: before + distance, length: 1 }
   spec earlier = self
   for at, edit slot in @shorter {
-    invariant every n in 0..at { follows(@shorter[n], earlier.within(n), before, distance) }
+    invariant every n in 0..at {
+      follows(@shorter[n], earlier.within(n), price, before, distance)
+    }
 
-    longer = slot.advanced(before, distance)
+    longer = slot.advanced(price, before, distance)
     slot = way
     way = longer
   }
@@ -87,7 +89,7 @@ fn Lane.advance(edit self, max_stretch: Positive?, before: F64, distance: F64) {
   @cheapest = way
 }
 
-// The lowest totals of the pairings that end in one row, from column `start` on.
+// The lowest costs of the pairings that end in one row, from column `start` on.
 data Totals { start: Int, costs: List<F64> } where -1 <= start <= limits.max_samples
 
 fn Totals.at(self, column: Int) -> F64 {
@@ -101,18 +103,21 @@ data Blocks { start: Size, lengths: List<i32> }
 // Above this limit on stretching, a search takes several times as long as one with no limit.
 const costly_stretch = 8
 
-// Returns the pairs in order, and their total distance.
+// Returns the pairs in order, and their cost.
 pub fn cheapest_pairing(grid: Grid, distance: pure fn(Int, Int) -> F64) -> (List<Pair>, F64)
     fails AlignError {
   claim if succeeds { fits(result.0, grid.rows, grid.columns, grid.limits) }
-  claim if succeeds { identical(result.1, total_distance(result.0, distance)) }
+  claim if succeeds {
+    identical(result.1, pairing.cost(result.0, distance, grid.price))
+  }
+
   claim if succeeds { has_valid_distances(grid, distance, grid.rows) }
   claim if succeeds {
     result.1 < F64.infinity() and costs_at_least(grid, distance, result.1)
   }
 
   claim if succeeds {
-    lingers_only_to_gain(result.0, grid.rows, grid.columns, grid.limits, distance)
+    lingers_only_to_gain(result.0, grid.rows, grid.columns, grid.limits, distance, grid.price)
   }
 
   claim if fails :infinite_total { costs_at_least(grid, distance, F64.infinity()) }
@@ -153,14 +158,17 @@ fn stretches_at_most(grid: Grid, pairs: [Pair], most: Positive) -> Bool {
 fn search_grid(grid: Grid, distance: pure fn(Int, Int) -> F64) -> (List<Pair>, F64)
     fails AlignError {
   claim if succeeds { fits(result.0, grid.rows, grid.columns, grid.limits) }
-  claim if succeeds { identical(result.1, total_distance(result.0, distance)) }
+  claim if succeeds {
+    identical(result.1, pairing.cost(result.0, distance, grid.price))
+  }
+
   claim if succeeds { has_valid_distances(grid, distance, grid.rows) }
   claim if succeeds {
     result.1 < F64.infinity() and costs_at_least(grid, distance, result.1)
   }
 
   claim if succeeds {
-    lingers_only_to_gain(result.0, grid.rows, grid.columns, grid.limits, distance)
+    lingers_only_to_gain(result.0, grid.rows, grid.columns, grid.limits, distance, grid.price)
   }
 
   claim if fails :infinite_total { costs_at_least(grid, distance, F64.infinity()) }
@@ -179,13 +187,13 @@ fn search_grid(grid: Grid, distance: pure fn(Int, Int) -> F64) -> (List<Pair>, F
     rows.push(blocks)
   }
 
-  total = above.at(grid.columns - 1)
+  cost = above.at(grid.columns - 1)
   proof best_is_cheapest(grid, distance)
-  if total == F64.infinity() { fail :infinite_total }
+  if cost == F64.infinity() { fail :infinite_total }
 
   proof best_is_sound(grid, distance, grid.rows - 1, grid.columns - 1)
   proof ties.best_lingers_only_to_gain(grid, distance)
-  (trace_back(grid, distance, rows), total)
+  (trace_back(grid, distance, rows), cost)
 }
 
 fn search_row(
@@ -243,8 +251,8 @@ fn search_row(
 
     before = above.at(column - 1)
     edit down = columns[column]
-    across.advance(grid.limits.max_stretch, before, apart)
-    down.advance(grid.limits.max_stretch, before, apart)
+    across.advance(grid.limits.max_stretch, grid.price, before, apart)
+    down.advance(grid.limits.max_stretch, grid.price, before, apart)
 
     is_down = down.cheapest.cost < across.cheapest.cost
     costs.push(if is_down { down.cheapest.cost } else { across.cheapest.cost })

@@ -12,6 +12,7 @@ import ./search
 
 pub type Limits = limits.Limits
 pub type Positive = limits.Positive
+pub type Price = limits.Price
 pub type Span = limits.Span
 pub type Pair = pairing.Pair
 pub type AlignError = search.AlignError
@@ -27,6 +28,9 @@ pub type Alignment {
 
   // The sum of those distances.
   pub readonly total: F64,
+
+  // The same sum, plus the price for each step that lingers.
+  pub readonly cost: F64,
 }
   claim pairing.is_pairing(@pairs, pairing.rows_of(@pairs), pairing.columns_of(@pairs))
   claim pairing.never_goes_back(@pairs)
@@ -36,18 +40,20 @@ pub type Alignment {
   claim @distances.size == @pairs.size
   claim every distance in @distances { distance >= 0.0 }
 
-// Finds the pairing that has the lowest total distance within the limits. A distance is 0 or more,
-// and an infinite one keeps those two samples from being paired.
+// Finds the pairing that has the lowest cost within the limits. That's its total distance, plus the
+// price for each step on which one series lingers. A distance is 0 or more, and an infinite one
+// keeps those two samples from being paired.
 pub fn align<A, B>(
   first: [A],
   second: [B],
   distance: pure fn(A, B) -> F64,
   limits: Limits = Limits {},
+  price: Price = 0.0,
 ) -> Alignment fails AlignError {
   claim never panics
   claim terminates
   claim if succeeds { fits(result.pairs, first.size, second.size, limits) }
-  claim if succeeds { result.total < F64.infinity() }
+  claim if succeeds { result.total <= result.cost < F64.infinity() }
   claim if succeeds {
     identical(
       result.total,
@@ -56,9 +62,16 @@ pub fn align<A, B>(
   }
 
   claim if succeeds {
+    identical(
+      result.cost,
+      pairing.cost(result.pairs, (i, j) => apart(first, second, distance, i, j), price),
+    )
+  }
+
+  claim if succeeds {
     every other: List<Pair> {
       if fits(other, first.size, second.size, limits) {
-        result.total <= total_distance(other, (i, j) => apart(first, second, distance, i, j))
+        result.cost <= pairing.cost(other, (i, j) => apart(first, second, distance, i, j), price)
       }
     }
   }
@@ -71,6 +84,7 @@ pub fn align<A, B>(
       second.size,
       limits,
       (i, j) => apart(first, second, distance, i, j),
+      price,
     )
   }
 
@@ -91,7 +105,7 @@ pub fn align<A, B>(
   claim if fails :infinite_total {
     every other: List<Pair> {
       if fits(other, first.size, second.size, limits) {
-        total_distance(other, (i, j) => apart(first, second, distance, i, j)) == F64.infinity()
+        pairing.cost(other, (i, j) => apart(first, second, distance, i, j), price) == F64.infinity()
       }
     }
   }
@@ -105,20 +119,34 @@ pub fn align<A, B>(
   claim if fails :too_long { max(first.size, second.size) >= 1 << 31 }
 
   if first.is_empty() and second.is_empty() {
-    return Alignment { pairs: [], distances: [], total: 0.0 }
+    return Alignment { pairs: [], distances: [], total: 0.0, cost: 0.0 }
   }
 
   if first.is_empty() or second.is_empty() { fail :no_pairing }
   rows = Length.of(first.size) else fail :too_long
   columns = Length.of(second.size) else fail :too_long
-  grid = Grid { rows, columns, limits }
+  grid = Grid { rows, columns, limits, price }
   proof lengths.has_pairing_is_exact(grid)
   if not grid.has_pairing() { fail :no_pairing }
 
-  (pairs, total) = search.cheapest_pairing(grid, (i, j) => apart(first, second, distance, i, j))
+  (pairs, cost) = search.cheapest_pairing(grid, (i, j) => apart(first, second, distance, i, j))
   proof pairing.steps_go_forward(pairs, rows, columns)
   distances = pairs.map(pair => distance(first[pair.first], second[pair.second]))
-  Alignment { pairs, distances, total }
+  var total = 0.0
+  for at in 0..pairs.size { total += distances[at] }
+
+  Alignment { pairs, distances, total, cost }
+}
+
+// How many steps of the pairing leave one series on its sample while the other moves on.
+pub fn Alignment.lingering_steps(self) -> Size {
+  claim never panics
+  claim terminates
+  claim result == pairing.lingering_steps(@pairs)
+
+  // Each pair brings in a new sample of both series, or of only one if the step to it lingers.
+  last = @pairs.last() else return 0
+  2 * @pairs.size - (last.first + 1) - (last.second + 1)
 }
 
 // The distance between the samples at two positions. The search never asks about a position that's

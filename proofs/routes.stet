@@ -2,9 +2,9 @@
 // limits and that no pairing which fits them is cheaper. Nothing here is compiled.
 
 import ../limits { Grid }
-import ../pairing { Pair, fits, in_column, in_row, is_pairing, obeys, total_distance }
+import ../pairing { Pair, fits, in_column, in_row, is_pairing, obeys }
 
-// A pairing from the first cell to some other, its total, and the number of pairs in its last
+// A pairing from the first cell to some other, its cost, and the number of pairs in its last
 // block.
 pub spec data Route { pairs: [Pair], cost: F64, length: Int }
 
@@ -43,8 +43,12 @@ pub spec fn route(
     route(grid, distance, row, column - 1, false, less_one(grid, most))
   }
 
-  if earlier.cost < before.cost {
-    Route { pairs: earlier.pairs + [pair], cost: earlier.cost + apart, length: earlier.length + 1 }
+  if earlier.cost + grid.price < before.cost {
+    Route {
+      pairs: earlier.pairs + [pair],
+      cost: earlier.cost + grid.price + apart,
+      length: earlier.length + 1,
+    }
   } else {
     Route { pairs: before.pairs + [pair], cost: before.cost + apart, length: 1 }
   }
@@ -128,7 +132,7 @@ pub proof fn route_is_sound(
   require most <= allowance(grid), found.cost < F64.infinity()
 
   claim reaches(found.pairs, grid, row, column)
-  claim identical(found.cost, total_distance(found.pairs, distance))
+  claim identical(found.cost, pairing.cost(found.pairs, distance, grid.price))
   claim in_row(found.pairs, row) == if is_down { 1 } else { found.length }
   claim in_column(found.pairs, column) == if is_down { found.length } else { 1 }
   claim grid.limits.max_stretch is none or found.length <= most
@@ -140,7 +144,7 @@ pub proof fn route_is_sound(
   before = best(grid, distance, row - 1, column - 1)
   (last_row, last_column) = if is_down { (row - 1, column) } else { (row, column - 1) }
   earlier = route(grid, distance, last_row, last_column, is_down, less_one(grid, most))
-  if earlier.cost < before.cost {
+  if earlier.cost + grid.price < before.cost {
     route_is_sound(grid, distance, last_row, last_column, is_down, less_one(grid, most))
     stays_inside(earlier.pairs, last_row + 1, last_column + 1)
     counts_grow(earlier.pairs, pair)
@@ -196,7 +200,7 @@ pub proof fn route_is_cheapest(
   column: Int,
   most: Int,
 ) {
-  spec total = total_distance(pairs, distance)
+  spec total = pairing.cost(pairs, distance, grid.price)
 
   require 0 <= row < grid.rows, 0 <= column < grid.columns, reaches(pairs, grid, row, column)
   require has_valid_distances(grid, distance, grid.rows)
@@ -226,7 +230,7 @@ pub proof fn route_is_cheapest(
   last = pairs[pairs.size - 1]
   rest = pairs[..pairs.size - 1]
   apart = distance(row, column)
-  so_far = total_distance(rest, distance)
+  so_far = pairing.cost(rest, distance, grid.price)
   prove grid.is_open(row, column) and apart >= 0.0
   prove pairs == rest + [last]
   prove identical(total, so_far + apart)

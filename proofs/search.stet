@@ -12,9 +12,9 @@ spec fn Lane.within(self, most: Int) -> Way {
 // A block can't be longer than a series, so its length has room to grow.
 spec fn Way.is_short(self) -> Bool { @length <= limits.max_samples + 2 }
 
-spec fn follows(next: Way, way: Way, before: F64, distance: F64) -> Bool {
-  if way.cost < before {
-    identical(next.cost, way.cost + distance) and next.length == way.length + 1
+spec fn follows(next: Way, way: Way, price: Price, before: F64, distance: F64) -> Bool {
+  if way.cost + price < before {
+    identical(next.cost, way.cost + price + distance) and next.length == way.length + 1
   } else {
     identical(next.cost, before + distance) and next.length == 1
   }
@@ -88,7 +88,7 @@ spec fn is_bad(grid: Grid, distance: pure fn(Int, Int) -> F64, pair: Pair) -> Bo
 spec fn costs_at_least(grid: Grid, distance: pure fn(Int, Int) -> F64, bound: F64) -> Bool {
   every other: List<Pair> {
     if fits(other, grid.rows, grid.columns, grid.limits) {
-      bound <= total_distance(other, distance)
+      bound <= pairing.cost(other, distance, grid.price)
     }
   }
 }
@@ -102,7 +102,7 @@ proof fn best_is_cheapest(grid: Grid, distance: pure fn(Int, Int) -> F64) {
 
   prove every other: List<Pair> {
     if fits(other, grid.rows, grid.columns, grid.limits) {
-      lowest <= total_distance(other, distance)
+      lowest <= pairing.cost(other, distance, grid.price)
     }
   } by {
     routes.route_is_cheapest(
@@ -122,7 +122,7 @@ proof fn best_is_sound(grid: Grid, distance: pure fn(Int, Int) -> F64, row: Int,
   require row >= 0, found.cost < F64.infinity()
 
   claim routes.reaches(found.pairs, grid, row, column)
-  claim identical(found.cost, total_distance(found.pairs, distance))
+  claim identical(found.cost, pairing.cost(found.pairs, distance, grid.price))
 
   routes.route_is_sound(
     grid,
@@ -165,7 +165,7 @@ proof fn ends_in_block(
 
   (last_row, last_column) = if is_down { (row - 1, column) } else { (row, column - 1) }
   earlier = route(grid, distance, last_row, last_column, is_down, less_one(grid, most))
-  if earlier.cost < best(grid, distance, row - 1, column - 1).cost {
+  if earlier.cost + grid.price < best(grid, distance, row - 1, column - 1).cost {
     ends_in_block(grid, distance, last_row, last_column, is_down, less_one(grid, most))
   }
 }

@@ -2,14 +2,15 @@
 // here is compiled.
 
 import ../limits { Grid }
-import ../pairing { Pair, lingers, lingers_only_to_gain, total_distance }
+import ../pairing { Pair, lingers, lingers_only_to_gain }
 import ./routes { allowance, best, ends_down, has_valid_distances, less_one, reaches, route }
 
-// Before each step that lingers, the pairing is cheaper than the best route to the diagonal cell.
+// Before each step that lingers, the pairing and the price are cheaper than the best route to the
+// diagonal cell.
 spec fn beats_diagonals(pairs: [Pair], grid: Grid, distance: pure fn(Int, Int) -> F64) -> Bool {
   every at in 1..pairs.size {
     if lingers(pairs[at - 1], pairs[at]) {
-      total_distance(pairs[..at], distance)
+      pairing.cost(pairs[..at], distance, grid.price) + grid.price
         < best(grid, distance, pairs[at].first - 1, pairs[at].second - 1).cost
     }
   }
@@ -35,7 +36,7 @@ proof fn route_beats_diagonals(
   before = best(grid, distance, row - 1, column - 1)
   (last_row, last_column) = if is_down { (row - 1, column) } else { (row, column - 1) }
   earlier = route(grid, distance, last_row, last_column, is_down, less_one(grid, most))
-  if earlier.cost < before.cost {
+  if earlier.cost + grid.price < before.cost {
     route_beats_diagonals(grid, distance, last_row, last_column, is_down, less_one(grid, most))
     routes.route_is_sound(grid, distance, last_row, last_column, is_down, less_one(grid, most))
   } else {
@@ -52,7 +53,7 @@ proof fn best_beats(grid: Grid, distance: pure fn(Int, Int) -> F64, other: [Pair
   require next.first < grid.rows, next.second < grid.columns
   require reaches(other, grid, next.first - 1, next.second - 1)
   claim best(grid, distance, next.first - 1, next.second - 1).cost
-    <= total_distance(other, distance)
+    <= pairing.cost(other, distance, grid.price)
 
   if not other.is_empty() {
     routes.route_is_cheapest(
@@ -71,7 +72,9 @@ pub proof fn best_lingers_only_to_gain(grid: Grid, distance: pure fn(Int, Int) -
 
   require has_valid_distances(grid, distance, grid.rows), found.cost < F64.infinity()
 
-  claim lingers_only_to_gain(found.pairs, grid.rows, grid.columns, grid.limits, distance)
+  claim lingers_only_to_gain(
+    found.pairs, grid.rows, grid.columns, grid.limits, distance, grid.price,
+  )
 
   is_down = ends_down(grid, distance, grid.rows - 1, grid.columns - 1)
   route_beats_diagonals(grid, distance, grid.rows - 1, grid.columns - 1, is_down, allowance(grid))
@@ -81,7 +84,7 @@ pub proof fn best_lingers_only_to_gain(grid: Grid, distance: pure fn(Int, Int) -
     every other: List<Pair> {
       if reaches(other, grid, next.first - 1, next.second - 1) {
         best(grid, distance, next.first - 1, next.second - 1).cost
-          <= total_distance(other, distance)
+          <= pairing.cost(other, distance, grid.price)
       }
     }
   } by {

@@ -1,7 +1,7 @@
 // Compares the package with a model that lists every pairing, corners and all, and shares none of
 // its code.
 import random
-import timewarp { Limits, Pair }
+import timewarp { Limits, Pair, Price }
 
 fn all_pairings(rows: Int, columns: Int) -> List<List<Pair>> {
   if rows == 0 and columns == 0 { return [[]] }
@@ -44,12 +44,30 @@ fn total(pairs: [Pair], distances: [List<F64>]) -> F64 {
   sum
 }
 
+fn lingers(pairs: [Pair], at: Int) -> Bool {
+  at > 0 and (pairs[at].first == pairs[at - 1].first or pairs[at].second == pairs[at - 1].second)
+}
+
+fn cost(pairs: [Pair], distances: [List<F64>], price: F64) -> F64 {
+  var sum = 0.0
+  for at, pair in pairs {
+    if lingers(pairs, at) { sum += price }
+    sum += distances[pair.first][pair.second]
+  }
+
+  sum
+}
+
 // Few values make for many ties. The tenths round, and 1e16 swallows what's added to it.
 const choices = [0.0, 0.0, 0.1, 0.2, 0.3, 1.0, 1.0, 2.0, 7.0, 1e16, F64.infinity()]
+
+// Two steps at the last price overflow.
+const prices: List<Price> = [0.0, 0.1, 1.0, 2.5, 1e16, 1e308]
 
 test "align finds the cheapest of all the pairings that fit, or says why it can't" {
   rows = each(0..=6)
   columns = each(0..=6)
+  price = prices[each(0..prices.size)]
   pairings = all_pairings(rows, columns)
   first = List.filled_by(rows, i => i)
   second = List.filled_by(columns, j => j)
@@ -62,15 +80,23 @@ test "align finds the cheapest of all the pairings that fit, or says why it can'
       allowed = pairings.filter(pairs => obeys(pairs, rows, columns, limits))
       for _ in 0..12 {
         distances = first.map(_ => second.map(_ => choices[rng.below(choices.size)]))
-        lowest = allowed.map(pairs => total(pairs, distances)).min()
-        alignment = timewarp.align(first, second, (i, j) => distances[i][j], limits) catch e {
+        lowest = allowed.map(pairs => cost(pairs, distances, price)).min()
+        alignment = timewarp.align(
+          first,
+          second,
+          (i, j) => distances[i][j],
+          limits,
+          price,
+        ) catch e {
           expect e == if lowest is none { :no_pairing } else { :infinite_total }
           expect lowest is none or lowest == F64.infinity()
           continue
         }
 
         expect allowed.has(alignment.pairs)
-        expect alignment.total == lowest and alignment.total.is_finite()
+        expect alignment.cost == lowest and alignment.cost.is_finite()
+        expect alignment.cost == cost(alignment.pairs, distances, price)
+        expect alignment.lingering_steps() == steps_back(alignment.pairs).count(step => step != 0)
         expect alignment.total == total(alignment.pairs, distances)
         expect alignment.distances == alignment.pairs.map(at => distances[at.first][at.second])
       }
@@ -90,7 +116,8 @@ fn steps_back(pairs: [Pair]) -> List<Int> {
   steps
 }
 
-// The distances are small whole numbers, so ties are common and none of them comes from rounding.
+// The distances are small whole numbers and the prices are halves, so ties are common and none of
+// them comes from rounding.
 fn expect_preferred(rows: Int, columns: Int, limits: Limits, pairings: [List<Pair>]) {
   allowed = pairings.filter(pairs => obeys(pairs, rows, columns, limits))
   if allowed.is_empty() { return }
@@ -98,11 +125,12 @@ fn expect_preferred(rows: Int, columns: Int, limits: Limits, pairings: [List<Pai
   first = List.filled_by(rows, i => i)
   second = List.filled_by(columns, j => j)
   var rng = random.new(1)
-  for round in 0..12 {
+  for round in 0..48 {
+    price = 0.5 * F64(round / 12)
     distances = first.map(_ => second.map(_ => F64(rng.below(1 + round % 4))))
-    lowest = allowed.map(pairs => total(pairs, distances)).min()
-    cheapest = allowed.filter(pairs => total(pairs, distances) == lowest)
-    alignment = timewarp.align(first, second, (i, j) => distances[i][j], limits)
+    lowest = allowed.map(pairs => cost(pairs, distances, price)).min()
+    cheapest = allowed.filter(pairs => cost(pairs, distances, price) == lowest)
+    alignment = timewarp.align(first, second, (i, j) => distances[i][j], limits, price)
     expect alignment.pairs == cheapest.min_by(pairs => steps_back(pairs))
   }
 }
