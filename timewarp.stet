@@ -3,7 +3,8 @@
 
 pub module
 
-part markers, stretches, pace, average, timing, proofs/stretches, proofs/pace, proofs/average
+part markers, stretches, pace, price, average, timing
+part proofs/stretches, proofs/pace, proofs/price, proofs/average
 
 import ./limits { Grid, Length }
 import ./pairing { can_pair, fits, total_distance }

@@ -56,3 +56,37 @@ test "a price that's negative, infinite or not a number is refused" {
     () => align(late, early, absolute_difference, price: price).cost
   ) fails tasks.StopReport(_)
 }
+
+fn suggested(first: [F64], second: [F64]) -> F64 {
+  align(first, second, absolute_difference).suggested_price()
+}
+
+test "the suggestion is 40 times the lower median of the distances above 0" {
+  expect suggested([0, 10, 20, 30, 40, 50], [0, 10, 21, 32, 43, 54]) == 80.0
+  expect suggested([0, 10, 20, 30, 40, 50], [3, 10, 21, 30, 42, 50]) == 80.0
+  expect suggested([0.0], [5e-324]) == 40.0 * 5e-324
+}
+
+test "with no distance above 0, the suggestion is 0" {
+  expect suggested(long, long) == 0.0
+  expect suggested([], []) == 0.0
+}
+
+test "a suggestion that's too large to hold is the largest price" {
+  price = suggested([0.0], [1e308])
+  expect price == F64.max_value()
+  expect align(late, early, absolute_difference, price: price).cost == 2.0
+}
+
+test "half of the distances above 0 are on each side of the suggestion's" (values: List<u8>) {
+  zeros = List.filled(values.size, u8(0))
+  alignment = align(values, zeros, (value, _) => F64(value % 8), Limits { max_drift: 0 })
+  median = alignment.suggested_price() / 40.0
+  above_zero = alignment.distances.filter(distance => distance != 0.0)
+  if above_zero.is_empty() {
+    expect median == 0.0
+  } else {
+    expect 2 * above_zero.count(distance => distance < median) < above_zero.size
+    expect 2 * above_zero.count(distance => distance > median) <= above_zero.size
+  }
+}
