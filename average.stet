@@ -37,19 +37,21 @@ AverageError is Shown {
 // Returns a typical series. For each of its samples, each series gives the `mean` of its own that
 // were paired with that one, and the sample is the `mean` of those values. `mean` is never given an
 // empty list. The result has the median length and timing, as far as the limits and the distance
-// allow. It's found by refining a guess, so a better one may exist.
+// allow. It's found by refining a guess, so a better one may exist. Every pairing pays the price
+// for lingering, so a moment that isn't worth reaching is blurred.
 pub fn average<T: Owned + Copy>(
   series: [List<T>],
   distance: pure fn(T, T) -> F64,
   mean: pure fn([T]) -> T,
   limits: Limits = Limits {},
   effort: Effort = Effort {},
+  price: Price = 0.0,
 ) -> List<T> fails AverageError {
   claim never panics
   claim terminates
   claim if succeeds { is_average(result, series, mean, limits) }
   claim if succeeds {
-    every other in series { can_align(result, other, distance, limits) }
+    every other in series { can_align(result, other, distance, limits, price) }
   }
 
   // It only gives up for the reason that it names.
@@ -110,19 +112,19 @@ pub fn average<T: Owned + Copy>(
     }
 
     guess = resampled(series[index], length)
-    start = assess(guess, series, distance, mean, limits, edit obstacles) else continue
+    start = assess(guess, series, distance, mean, limits, price, edit obstacles) else continue
     starts.push((index, start))
   }
 
-  // The start that's nearest in value is moved to the median timing. If that's ruled out, the one
+  // The start that costs least is moved to the median timing. If that's ruled out, the one
   // that's nearest in timing is taken as it is. If that is too, the next of each is tried.
-  starts.sort_by(((_, start)) => (start.total, start.total_shift))
+  starts.sort_by(((_, start)) => (start.cost, start.total_shift))
   fallbacks = starts.map(((_, start)) => start).sorted_by(start => start.total_shift)
   for tried, (index, start) in starts {
     invariant not obstacles.is_empty() or tried == 0 and not starts.is_empty()
 
     // The first round is always kept, or the answer could be just one of the series.
-    guesses = retimed_guesses(start, index, series, distance, mean, limits, effort)
+    guesses = retimed_guesses(start, index, series, distance, mean, limits, effort, price)
     var best = first_round(
       guesses,
       fallbacks[tried],
@@ -130,11 +132,12 @@ pub fn average<T: Owned + Copy>(
       distance,
       mean,
       limits,
+      price,
       edit obstacles,
     ) else continue
     for _ in 1..effort.max_rounds {
-      next = assess(best.refined, series, distance, mean, limits, edit obstacles) else break
-      if next.total >= best.total { break }
+      next = assess(best.refined, series, distance, mean, limits, price, edit obstacles) else break
+      if next.cost >= best.cost { break }
 
       // A series that the limits keep out of step would pull the timing further with each round.
       if next.timing_error(distance, mean) > best.timing_error(distance, mean) { break }
@@ -212,7 +215,7 @@ data Partners { first: Position, last: Position }
 // A guess at the average, and what came of aligning it with all the series.
 data Guess<T: Owned> {
   samples: List<T>,
-  total: F64,
+  cost: F64,
   timing: List<Partners>,
   total_shift: i128,
 
@@ -229,6 +232,7 @@ fn first_round<T: Owned + Copy>(
   distance: pure fn(T, T) -> F64,
   mean: pure fn([T]) -> T,
   limits: Limits,
+  price: Price,
   edit obstacles: List<Size>,
 ) -> Guess<T>? fails AverageError {
   spec length = fallback.samples.size
@@ -243,7 +247,7 @@ fn first_round<T: Owned + Copy>(
     first.samples.size == length
       and is_average(first.samples, series, mean, limits)
       and is_average(first.refined, series, mean, limits)
-      and every other in series { can_align(first.samples, other, distance, limits) }
+      and every other in series { can_align(first.samples, other, distance, limits, price) }
   }
 
   claim if succeeds and result is none { not obstacles.is_empty() }
@@ -256,14 +260,15 @@ fn first_round<T: Owned + Copy>(
   }
 
   for guess in guesses {
-    moved = assess(guess, series, distance, mean, limits, edit obstacles) else continue
-    return assess(moved.refined, series, distance, mean, limits, edit obstacles) else continue
+    moved = assess(guess, series, distance, mean, limits, price, edit obstacles) else continue
+    return assess(moved.refined, series, distance, mean, limits, price, edit obstacles)
+      else continue
   }
 
-  assess(fallback.refined, series, distance, mean, limits, edit obstacles)
+  assess(fallback.refined, series, distance, mean, limits, price, edit obstacles)
 }
 
-// Returns none if a series can only be aligned with this guess at an infinite total, and adds that
+// Returns none if a series can only be aligned with this guess at an infinite cost, and adds that
 // series' index to the obstacles. Another guess may still do.
 fn assess<T: Owned + Copy>(
   samples: [T],
@@ -271,6 +276,7 @@ fn assess<T: Owned + Copy>(
   distance: pure fn(T, T) -> F64,
   mean: pure fn([T]) -> T,
   limits: Limits,
+  price: Price,
   edit obstacles: List<Size>,
 ) -> Guess<T>? fails AverageError {
   proved require not series.is_empty() and 1 <= samples.size < 1 << 31
@@ -281,7 +287,7 @@ fn assess<T: Owned + Copy>(
   claim if succeeds and result is some(guess) {
     identical(guess.samples, samples)
       and is_average(guess.refined, series, mean, limits)
-      and every other in series { can_align(samples, other, distance, limits) }
+      and every other in series { can_align(samples, other, distance, limits, price) }
   }
 
   claim if succeeds { obstacles.size == (old obstacles).size + Int(result is none) }
@@ -293,26 +299,26 @@ fn assess<T: Owned + Copy>(
       and reason != :too_long
   }
 
-  var partners = List<List<Partners>>(), total = 0.0
+  var partners = List<List<Partners>>(), cost = 0.0
   for index, other in series {
     invariant partners.size == index
     invariant every done, own in partners {
       own.size == samples.size and are_partners(own, series[done].size, limits)
     }
 
-    alignment = align(samples, other, distance, limits) catch e {
+    alignment = align(samples, other, distance, limits, price) catch e {
       if e != :infinite_total { fail :cannot_align(index, e) }
       obstacles.push(index)
       return none
     }
 
-    total += alignment.total
+    cost += alignment.cost
     partners.push(alignment.partners())
   }
 
   refined = List.filled_by(samples.size, at => mean_of_means(at, partners, series, mean))
   timing = median_timing(partners)
-  Guess { samples, total, timing, total_shift: total_shift(timing), refined }
+  Guess { samples, cost, timing, total_shift: total_shift(timing), refined }
 }
 
 // The partners of each sample of the first series.
@@ -358,16 +364,19 @@ fn mean_of_means<T: Owned + Copy>(
 
 // The claims above are written in terms of these definitions, which are never compiled.
 
-// Some pairing of the two fits the limits, and has a finite total.
+// Some pairing of the two fits the limits, and has a finite total and a finite cost.
 spec fn can_align<T: Owned + Copy>(
   first: [T],
   second: [T],
   distance: pure fn(T, T) -> F64,
   limits: Limits,
+  price: Price,
 ) -> Bool {
   any pairs: List<Pair> {
     fits(pairs, first.size, second.size, limits)
       and total_distance(pairs, (i, j) => apart(first, second, distance, i, j)) < F64.infinity()
+      and pairing.cost(pairs, (i, j) => apart(first, second, distance, i, j), price)
+        < F64.infinity()
   }
 }
 

@@ -12,6 +12,7 @@ fn retimed_guesses<T: Owned + Copy>(
   mean: pure fn([T]) -> T,
   limits: Limits,
   effort: Effort,
+  price: Price,
 ) -> List<List<T>> {
   proved require source < series.size and 1 <= series[source].size < 1 << 31
   proved require 1 <= start.samples.size < 1 << 31
@@ -25,7 +26,7 @@ fn retimed_guesses<T: Owned + Copy>(
   // The limits may keep the start from reaching a moment in another series, though both are within
   // them of the median timing. Looking further would take too long beside only a start or two.
   // With no drift at all, every pairing is even, and there's nothing to find.
-  may_bind = limits != Limits {} and limits.max_drift != 0 and start.total > 0.0
+  may_bind = limits != Limits {} and limits.max_drift != 0 and start.cost > 0.0
   if not may_bind or effort.max_starts < 3 { return guesses }
 
   // The start may have left out a brief peak of its source, so that's used, unless it's very long.
@@ -33,11 +34,11 @@ fn retimed_guesses<T: Owned + Copy>(
   partners = List.filled_by(series.size, index => {
     other = series[index]
     if index == source {
-      return align(whole, other, distance, Limits { max_drift: 0 }).partners()
+      return align(whole, other, distance, Limits { max_drift: 0 }, price).partners()
     }
 
     wider = widened(limits, max(start.samples.size, other.size), whole.size)
-    align(whole, other, distance, wider).partners()
+    align(whole, other, distance, wider, price).partners()
   }) catch _ {
     // A bad distance beyond the caller's limits is no reason to fail.
     return guesses

@@ -1,23 +1,29 @@
 import random
 import timewarp {
-  Effort, Limits, absolute_difference, align, arithmetic_mean, average, squared_difference,
+  Effort, Limits, Price, absolute_difference, align, arithmetic_mean, average, squared_difference,
 }
 
 pub fn typical(
   series: [List<F64>],
   limits: Limits = Limits {},
   effort: Effort = Effort {},
+  price: Price = 0.0,
 ) -> List<F64> {
-  average(series, squared_difference, arithmetic_mean, limits, effort)
+  average(series, squared_difference, arithmetic_mean, limits, effort, price)
 }
 
 fn flat(lengths: [Size]) -> List<List<F64>> { lengths.map(length => List.filled(length, 1.0)) }
 
 // Shuffling the series makes no difference, beyond rounding.
-pub fn expect_typical(series: [List<F64>], wanted: [F64], limits: Limits = Limits {}) {
+pub fn expect_typical(
+  series: [List<F64>],
+  wanted: [F64],
+  limits: Limits = Limits {},
+  price: Price = 0.0,
+) {
   var rng = random.new(1), shuffled = copy series
   for _ in 0..100 {
-    result = typical(shuffled, limits)
+    result = typical(shuffled, limits, price: price)
     expect result.map(it => it.to_fixed(9)) == wanted.map(it => it.to_fixed(9))
     rng.shuffle(edit shuffled)
   }
@@ -247,11 +253,12 @@ test "within limits too, every sample counts, and the average can be paired with
     Traced { value: F64(rng.below(5)), sources: [(index, at)] }
   }))
 
+  price = each(0.0, 0.5, 4.0, 1000.0)
   most = limits.max_stretch else 14
   lengths = List
     .filled_by(14, at => at + 1)
     .filter(length => sizes.all(size => length <= most * size and size <= most * length))
-  result = average(series, traced_distance, traced_mean, limits, effort) catch e {
+  result = average(series, traced_distance, traced_mean, limits, effort, price) catch e {
     expect e == :no_common_length and lengths.is_empty()
     return
   }
@@ -269,7 +276,7 @@ test "within limits too, every sample counts, and the average can be paired with
 
   for index, samples in series {
     expect_paired(result, index, samples.size, limits)
-    expect align(result, samples, traced_distance, limits).total.is_finite()
+    expect align(result, samples, traced_distance, limits, price).cost.is_finite()
   }
 }
 
@@ -314,19 +321,29 @@ test "a series that lingers counts once, even if that leaves the average further
 
 // A mean doesn't minimize absolute differences, so with those a round can make the guess worse.
 test "a later round is kept if it helps, and only then" {
+  price = each(0.0, 1.0, 3.0)
   var rng = random.new(1), helped = 0
   for _ in 0..50 {
     series = List.filled_by(4, _ => List.filled_by(8, _ => F64(rng.below(10))))
-    var totals = List<F64>()
+    var costs = List<F64>()
     for max_rounds in 1..=4 {
-      result = average(series, absolute_difference, arithmetic_mean, effort: Effort { max_rounds })
-      var total = 0.0
-      for other in series { total += align(result, other, absolute_difference).total }
-      totals.push(total)
+      result = average(
+        series,
+        absolute_difference,
+        arithmetic_mean,
+        effort: Effort { max_rounds },
+        price: price,
+      )
+      var cost = 0.0
+      for other in series {
+        cost += align(result, other, absolute_difference, price: price).cost
+      }
+
+      costs.push(cost)
     }
 
-    expect totals.reversed().is_sorted()
-    if totals[3] < totals[0] { helped += 1 }
+    expect costs.reversed().is_sorted()
+    if costs[3] < costs[0] { helped += 1 }
   }
 
   expect helped > 0

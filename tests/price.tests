@@ -1,7 +1,7 @@
 import sim
 import tasks
-import timewarp { Limits, Pair, Price, absolute_difference, align }
-import ./average as averaging { phase_distance }
+import timewarp { Limits, Pair, Price, absolute_difference, align, arithmetic_mean, average }
+import ./average as averaging { expect_typical, phase_distance, typical }
 
 const late: List<F64> = [0, 0, 1, 0, 0]
 const early: List<F64> = [0, 1, 0, 0, 0]
@@ -51,10 +51,12 @@ test "a price that's negative, infinite or not a number is refused" {
   price = each(-1.0, -5e-324, F64.infinity(), -F64.infinity(), F64.nan())
   expect Price.of(price) is none
 
-  sim.allow_panics(1)
+  sim.allow_panics(2)
   expect tasks.isolated(
     () => align(late, early, absolute_difference, price: price).cost
   ) fails tasks.StopReport(_)
+
+  expect tasks.isolated(() => typical([late], price: price).size) fails tasks.StopReport(_)
 }
 
 fn suggested(first: [F64], second: [F64]) -> F64 {
@@ -89,4 +91,23 @@ test "half of the distances above 0 are on each side of the suggestion's" (value
     expect 2 * above_zero.count(distance => distance < median) < above_zero.size
     expect 2 * above_zero.count(distance => distance > median) <= above_zero.size
   }
+}
+
+test "the average blurs what isn't worth the price of reaching" {
+  expect_typical([[1, 0, 1, 0, 1, 0], [0, 1, 0, 1, 0, 1]], List.filled(6, 0.5), price: 10.0)
+}
+
+test "what's worth reaching still comes at its median position" {
+  expect_typical(
+    [[0, 9, 0, 0, 0, 0], [0, 0, 0, 0, 7, 0], [0, 0, 0, 0, 10, 0], [0, 0, 0, 0, 10, 0]],
+    [0, 0, 0, 0, 9, 0],
+    price: 1.0,
+  )
+}
+
+test "there's no average if the price makes every start's cost too large to hold" {
+  expect average([late, early], phase_distance, arithmetic_mean, price: 1000.0) == early
+  expect average([late, early], phase_distance, arithmetic_mean, price: 1e308) fails :cannot_align(
+    _, :infinite_total,
+  )
 }

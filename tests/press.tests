@@ -1,0 +1,63 @@
+// The price on lingering, tried on noisy cycles of a press.
+import random
+import timewarp { Limits, absolute_difference, align, arithmetic_mean }
+import ./average as averaging { typical }
+
+const limits = Limits { max_stretch: 3 }
+
+// Waits, rises, holds, falls in two parts and rests. That takes 1,000 samples with a hold of 300.
+fn press_cycle(hold: Size, edit rng: random.Rng) -> List<F64> {
+  phases: List<(Size, F64)> = [
+    (100, 0.0),
+    (150, 80.0),
+    (hold, 80.0),
+    (100, 30.0),
+    (150, 0.0),
+    (200, 0.0),
+  ]
+  var samples = List<F64>(), force = 0.0
+  for (count, target) in phases {
+    for step in 1..=count {
+      samples.push(force + (target - force) * F64(step) / F64(count) + 0.2 * (rng.float() - 0.5))
+    }
+
+    force = target
+  }
+
+  samples
+}
+
+test "noise isn't taken for pace" (seed: u32) {
+  var rng = random.new(seed)
+  (first, second) = (press_cycle(300, edit rng), press_cycle(300, edit rng))
+  alignment = align(first, second, absolute_difference, limits, 1.0)
+  expect alignment.stretches(1.0).map(stretch => stretch.verdict) == [:alike]
+}
+
+test "a hold that ran long is the only change of pace" (seed: u32) {
+  var rng = random.new(seed)
+  (first, second) = (press_cycle(300, edit rng), press_cycle(450, edit rng))
+  alignment = align(first, second, absolute_difference, limits, 1.0)
+  found = alignment.stretches(1.0).filter(stretch => stretch.verdict != :alike)
+  expect not found.is_empty()
+  for stretch in found {
+    expect stretch.verdict == :slower and stretch.first.start >= 245 and stretch.first.end <= 555
+  }
+
+  wanted: List<Int> = [99, 249, 699, 799, 949]
+  for at, carried in alignment.carry_to_second([99, 249, 549, 649, 799]) {
+    expect (carried - wanted[at]).abs() <= 2
+  }
+}
+
+fn deviation(samples: [F64]) -> F64 {
+  mean = arithmetic_mean(samples)
+  arithmetic_mean(samples.map(sample => (sample - mean) * (sample - mean))).sqrt()
+}
+
+test "the average of 20 cycles keeps little of their noise" {
+  set_time_limit(120s)
+  var rng = random.new(1)
+  cycles = List.filled_by(20, _ => press_cycle(300, edit rng))
+  expect deviation(typical(cycles, limits, price: 1.0)[260..541]) < 0.02
+}
