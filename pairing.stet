@@ -114,6 +114,7 @@ pub spec fn total_distance(pairs: [Pair], distance: pure fn(Int, Int) -> F64) ->
 // The same sum, with the price added for each step that lingers, just before the distance of the
 // pair that it leads to.
 pub spec fn cost(pairs: [Pair], distance: pure fn(Int, Int) -> F64, price: Price) -> F64 {
+  opaque
   last = pairs.last() else return 0.0
   rest = pairs[..pairs.size - 1]
   if rest.last() is some(previous) and lingers(previous, last) {
@@ -133,6 +134,7 @@ pub spec fn lingers_only_to_gain(
   distance: pure fn(Int, Int) -> F64,
   price: Price,
 ) -> Bool {
+  opaque
   every at in 1..pairs.size {
     every other: List<Pair> {
       if lingers(pairs[at - 1], pairs[at])

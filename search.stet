@@ -74,6 +74,7 @@ fn Lane.advance(edit self, max_stretch: Positive?, price: Price, before: F64, di
   }
 
   if @shorter.size < most - 1 { @shorter.push(@cheapest) }
+  prove not (no_way.cost + price < before)
   var way = Way { cost: before + distance, length: 1 }
   spec earlier = self
   for at, edit slot in @shorter {
@@ -253,6 +254,10 @@ fn search_row(
     edit down = columns[column]
     across.advance(grid.limits.max_stretch, grid.price, before, apart)
     down.advance(grid.limits.max_stretch, grid.price, before, apart)
+    prove is_lane(across, grid, distance, row, column, false)
+    prove is_lane(down, grid, distance, row, column, true)
+    prove is_way(across.cheapest, route(grid, distance, row, column, false, allowance(grid)))
+    prove is_way(down.cheapest, route(grid, distance, row, column, true, allowance(grid)))
 
     is_down = down.cheapest.cost < across.cheapest.cost
     costs.push(if is_down { down.cheapest.cost } else { across.cheapest.cost })

@@ -8,6 +8,7 @@ part proofs/stretches, proofs/pace, proofs/price, proofs/average
 
 import ./limits { Grid, Length }
 import ./pairing { can_pair, fits, total_distance }
+import ./proofs/costs
 import ./proofs/lengths
 import ./search
 
@@ -55,6 +56,7 @@ pub fn align<A, B>(
   claim terminates
   claim if succeeds { fits(result.pairs, first.size, second.size, limits) }
   claim if succeeds { result.total <= result.cost < F64.infinity() }
+  claim if succeeds and price == 0.0 { result.cost == result.total }
   claim if succeeds {
     identical(
       result.total,
@@ -131,12 +133,42 @@ pub fn align<A, B>(
   if not grid.has_pairing() { fail :no_pairing }
 
   (pairs, cost) = search.cheapest_pairing(grid, (i, j) => apart(first, second, distance, i, j))
+  prove every other: List<Pair> {
+    if fits(other, first.size, second.size, limits) {
+      cost <= pairing.cost(other, (i, j) => apart(first, second, distance, i, j), price)
+    }
+  }
+
+  prove pairing.lingers_only_to_gain(
+    pairs,
+    first.size,
+    second.size,
+    limits,
+    (i, j) => apart(first, second, distance, i, j),
+    price,
+  )
   proof pairing.steps_go_forward(pairs, rows, columns)
   distances = pairs.map(pair => distance(first[pair.first], second[pair.second]))
-  var total = 0.0
-  for at in 0..pairs.size { total += distances[at] }
-
+  total = add_up(pairs, distances, (i, j) => apart(first, second, distance, i, j))
+  proof costs.total_is_within_cost(pairs, (i, j) => apart(first, second, distance, i, j), price)
   Alignment { pairs, distances, total, cost }
+}
+
+// The total of the pairs' distances. Only the proof uses `distance`.
+fn add_up(pairs: [Pair], distances: [F64], distance: pure fn(Int, Int) -> F64) -> F64 {
+  proved require distances.size == pairs.size
+    and every at, pair in pairs { identical(distances[at], distance(pair.first, pair.second)) }
+
+  claim identical(result, total_distance(pairs, distance))
+
+  var total = 0.0
+  for at in 0..pairs.size {
+    invariant identical(total, total_distance(pairs[..at], distance))
+
+    total += distances[at]
+  }
+
+  total
 }
 
 // How many steps of the pairing leave one series on its sample while the other moves on.
@@ -144,6 +176,8 @@ pub fn Alignment.lingering_steps(self) -> Size {
   claim never panics
   claim terminates
   claim result == pairing.lingering_steps(@pairs)
+
+  proof costs.lingering_follows_from_sizes(@pairs)
 
   // Each pair brings in a new sample of both series, or of only one if the step to it lingers.
   last = @pairs.last() else return 0

@@ -185,7 +185,7 @@ pub proof fn can_shorten(pairs: [Pair], grid: Grid, row: Int, column: Int) {
   )
 }
 
-proof fn adding_keeps_order(a: F64, b: F64, apart: F64) {
+pub proof fn adding_keeps_order(a: F64, b: F64, apart: F64) {
   require 0.0 <= a <= b, apart >= 0.0
   claim a + apart <= b + apart and b <= b + apart
 }
@@ -233,7 +233,6 @@ pub proof fn route_is_cheapest(
   so_far = pairing.cost(rest, distance, grid.price)
   prove grid.is_open(row, column) and apart >= 0.0
   prove pairs == rest + [last]
-  prove identical(total, so_far + apart)
   counts_grow(rest, last)
   before = best(grid, distance, row - 1, column - 1).cost
   if pairs.size == 1 { return }
@@ -246,22 +245,31 @@ pub proof fn route_is_cheapest(
   prove grid.limits.allows_stretch(in_column(rest, previous.second))
   route_is_cheapest(grid, distance, rest, previous.first, previous.second, allowance(grid))
   prove best(grid, distance, previous.first, previous.second).cost <= so_far
-  adding_keeps_order(0.0, so_far, apart)
+  adding_keeps_order(0.0, so_far, grid.price)
+  paid = so_far + grid.price
+  adding_keeps_order(0.0, paid, apart)
   if previous.first < row and previous.second < column {
+    prove identical(total, so_far + apart)
     step_is_bounded(grid, distance, row, column, false, most, so_far)
     step_is_bounded(grid, distance, row, column, true, most, so_far)
   } else if previous.first == row {
+    prove identical(total, paid + apart)
     if in_column(rest, column - 1) == 1 {
       route_is_cheapest(grid, distance, rest, row, column - 1, less_one(grid, most))
+      earlier = route(grid, distance, row, column - 1, false, less_one(grid, most))
+      adding_keeps_order(earlier.cost, so_far, grid.price)
     }
 
-    step_is_bounded(grid, distance, row, column, false, most, so_far)
+    step_is_bounded(grid, distance, row, column, false, most, paid)
   } else {
+    prove identical(total, paid + apart)
     if in_row(rest, row - 1) == 1 {
       route_is_cheapest(grid, distance, rest, row - 1, column, less_one(grid, most))
+      earlier = route(grid, distance, row - 1, column, true, less_one(grid, most))
+      adding_keeps_order(earlier.cost, so_far, grid.price)
     }
 
-    step_is_bounded(grid, distance, row, column, true, most, so_far)
+    step_is_bounded(grid, distance, row, column, true, most, paid)
   }
 }
 
@@ -278,9 +286,9 @@ proof fn step_is_bounded(
 ) {
   spec before = best(grid, distance, row - 1, column - 1).cost
   spec earlier = if is_down {
-    route(grid, distance, row - 1, column, true, less_one(grid, most)).cost
+    route(grid, distance, row - 1, column, true, less_one(grid, most)).cost + grid.price
   } else {
-    route(grid, distance, row, column - 1, false, less_one(grid, most)).cost
+    route(grid, distance, row, column - 1, false, less_one(grid, most)).cost + grid.price
   }
 
   require most >= 1, grid.is_open(row, column), distance(row, column) >= 0.0

@@ -39,6 +39,8 @@ proof fn route_beats_diagonals(
   if earlier.cost + grid.price < before.cost {
     route_beats_diagonals(grid, distance, last_row, last_column, is_down, less_one(grid, most))
     routes.route_is_sound(grid, distance, last_row, last_column, is_down, less_one(grid, most))
+    prove found.pairs == earlier.pairs + [Pair { first: row, second: column }]
+    prove every at in 0..=earlier.pairs.size { found.pairs[..at] == earlier.pairs[..at] }
   } else {
     prove before.cost < F64.infinity()
     if row > 0 or column > 0 {
