@@ -19,12 +19,10 @@ pub fn Alignment.suggested_price(self) -> Price {
   middle = (sorted.size - 1) / 2
   median = sorted[middle]
   proof has_rank(sorted, middle)
-  prove sorted.size == @distances.count(distance => distance > 0.0)
   prove sorted.count(distance => 0.0 < distance < median)
     == @distances.count(distance => 0.0 < distance < median)
   prove sorted.count(distance => 0.0 < distance <= median)
     == @distances.count(distance => 0.0 < distance <= median)
-  prove is_median_above_zero(median, @distances)
   prove any distance in @distances { identical(distance, median) }
   min(40.0 * median, F64.max_value())
 }

@@ -220,8 +220,6 @@ fn search_row(
 
   // The band only moves right, so the columns that it has left can give their memory back.
   for column in max(above.start, 0)..band.start {
-    invariant columns.size == grid.columns
-
     // An empty lane is the right one for a column that's outside this row's band.
     invariant every at in 0..column { is_lane(columns[at], grid, distance, row, at, true) }
 

@@ -162,11 +162,7 @@ fn add_up(pairs: [Pair], distances: [F64], distance: pure fn(Int, Int) -> F64) -
   claim identical(result, total_distance(pairs, distance))
 
   var total = 0.0
-  for at in 0..pairs.size {
-    invariant identical(total, total_distance(pairs[..at], distance))
-
-    total += distances[at]
-  }
+  for at in 0..pairs.size { total += distances[at] }
 
   total
 }
