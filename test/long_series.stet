@@ -1,7 +1,7 @@
 // Runs each part of the package on long recordings, whose right answers are known.
 import random
 import tasks
-import timewarp { Alignment, Limits, PaceChange, absolute_difference, arithmetic_mean }
+import timewarp { Alignment, Limits, PaceChange, Price, absolute_difference, arithmetic_mean }
 
 data Wrong { what: Text }
 
@@ -19,9 +19,11 @@ fn sawtooth(length: Size, slow: Size) -> List<F64> {
   samples
 }
 
-fn compare(length: Size, limits: Limits) {
-  alignment = timewarp.align(sawtooth(length, 0), sawtooth(length, 40), absolute_difference, limits)
+fn compare(length: Size, limits: Limits, price: Price = 0.0) {
+  alignment =
+    timewarp.align(sawtooth(length, 0), sawtooth(length, 40), absolute_difference, limits, price)
   ensure(alignment.total == 0.0, "the total")
+  ensure(alignment.lingering_steps() == 40 and alignment.cost == 40.0 * price, "the cost")
 
   verdicts = alignment.stretches(0.0).map(stretch => stretch.verdict)
   ensure(verdicts == [:alike, :slower, :alike], "the stretches")
@@ -99,6 +101,8 @@ fn main() {
   compare(2_000, Limits { max_stretch: 8 })
   compare(2_000, Limits { max_stretch: 20 })
   compare(500_000, Limits { max_stretch: 2, max_drift: 25 })
+  compare(10_000, Limits {}, 0.5)
+  compare(500_000, Limits { max_stretch: 2, max_drift: 25 }, 0.5)
   find_faint_changes(500_000)
   judge_quickly()
   refuse_too_long()

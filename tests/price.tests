@@ -1,6 +1,9 @@
+import random
 import sim
 import tasks
-import timewarp { Limits, Pair, Price, absolute_difference, align, arithmetic_mean, average }
+import timewarp {
+  Effort, Limits, Pair, Price, absolute_difference, align, arithmetic_mean, average,
+}
 import ./average as averaging { expect_typical, phase_distance, typical }
 
 const late: List<F64> = [0, 0, 1, 0, 0]
@@ -110,4 +113,27 @@ test "there's no average if the price makes every start's cost too large to hold
   expect average([late, early], phase_distance, arithmetic_mean, price: 1e308) fails :cannot_align(
     _, :infinite_total,
   )
+}
+
+// Under limits, the timing is looked for again with wider ones. If lingering were free there, these
+// would average to [0, 1.5, 1.5].
+test "the price is paid in finding the timing too" {
+  limits = each(Limits {}, Limits { max_stretch: 2 }, Limits { max_drift: 2 })
+  expect_typical([[0, 3, 3, 0], [0, 0, 3]], [0, 1.5, 2.25], limits, 100.0)
+}
+
+test "one odd recording doesn't set the timing at any price, though it may be blurred in" (
+  seed: u32,
+) {
+  var rng = random.new(seed)
+  (usual, odd) = (1 + rng.below(10), 1 + rng.below(10))
+  var series = List.filled_by(2 + rng.below(6), _ => peak_at(usual, edit rng))
+  series.insert(rng.below(series.size + 1), peak_at(odd, edit rng))
+  effort = Effort { max_starts: 1 + rng.below(8) }
+  result = typical(series, effort: effort, price: each(0.1, 3.0, 10.0, 30.0, 1000.0))
+  expect result.find_max_by(sample => sample) == usual
+}
+
+fn peak_at(position: Int, edit rng: random.Rng) -> List<F64> {
+  List.filled_by(12, at => if at == position { 7.0 + F64(rng.below(4)) } else { 0.0 })
 }
