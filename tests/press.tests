@@ -1,6 +1,6 @@
 // The price on lingering, tried on noisy cycles of a press.
 import random
-import timewarp { Limits, absolute_difference, align, arithmetic_mean }
+import timewarp { Alignment, Limits, absolute_difference, align, arithmetic_mean, average }
 import ./average as averaging { typical }
 
 const limits = Limits { max_stretch: 3 }
@@ -37,7 +37,11 @@ test "noise isn't taken for pace" (seed: u32) {
 test "a hold that ran long is the only change of pace" (seed: u32) {
   var rng = random.new(seed)
   (first, second) = (press_cycle(300, edit rng), press_cycle(450, edit rng))
-  alignment = align(first, second, absolute_difference, limits, 1.0)
+  expect_long_hold(align(first, second, absolute_difference, limits, 1.0))
+}
+
+// The second cycle held for 450 samples, and the first for 300.
+fn expect_long_hold(alignment: Alignment) {
   found = alignment.stretches(1.0).filter(stretch => stretch.verdict != :alike)
   expect not found.is_empty()
   for stretch in found {
@@ -60,4 +64,16 @@ test "the average of 20 cycles keeps little of their noise" {
   var rng = random.new(1)
   cycles = List.filled_by(20, _ => press_cycle(300, edit rng))
   expect deviation(typical(cycles, limits, price: 1.0)[260..541]) < 0.02
+}
+
+test "a suggested price serves to average good cycles, and to compare a new one with them" {
+  set_time_limit(120s)
+  var rng = random.new(1)
+  good = List.filled_by(4, _ => press_cycle(300, edit rng))
+  price = align(good[0], good[1], absolute_difference, limits).suggested_price()
+  usual = average(good, absolute_difference, arithmetic_mean, limits, price: price)
+
+  steady = align(usual, press_cycle(300, edit rng), absolute_difference, limits, price)
+  expect steady.stretches(1.0).map(stretch => stretch.verdict) == [:alike]
+  expect_long_hold(align(usual, press_cycle(450, edit rng), absolute_difference, limits, price))
 }
