@@ -4,6 +4,11 @@
 - **May `Alignment` gain a field, when today's programs have to build?** It's taken that it may, since
   an alignment can't tell its cost without keeping it. A program that takes one apart by a pattern that
   names every field, as in `Alignment { pairs, distances, total }`, has to add `..` to it.
+- **Does "up to twice as long" cover a price that makes a generous `max_stretch` bind?** It's taken not
+  to. A limit above 8 is free while the cheapest pairing obeys it anyway, and slow once it binds, at any
+  price. A price changes the pairing, so it can tip that either way. Two cycles of 10,000 and 13,000
+  samples under a limit of 26 took 1 s with no price, and 7 s with one. Ignoring the limit there, or
+  settling for a dearer pairing, would break rule 2 or 3.
 
 ## Rules that must always hold
 1. The pairing covers every sample of both series, and never goes backward.

@@ -33,21 +33,77 @@ typical [0, 0, 9, 0, 0]
 ```
 demo/main.stet is a longer example, which compares two noisy cycles of a press.
 
+## A price on lingering
+A step *lingers* when one series stays on its sample while the other moves on. That's free unless you
+set a price, so wherever a noisy recording is flat, the pairing bends to fit the noise. A pairing's
+*cost* is the sum of its distances, plus the price for each step that lingers, even those that unequal
+lengths make necessary. The price is in the units of your distance, so use the same distance throughout.
+
+```stet
+import random
+import signals/timewarp { Limits, absolute_difference, arithmetic_mean }
+
+// Stands in for a recording of a press, which waits, closes, holds, opens and rests.
+fn record(hold: Size, edit noise: random.Rng) -> List<F64> {
+  List.filled_by(hold + 400, at => {
+    closed = min(at - 99, hold + 299 - at).clamp(0, 100)
+    0.8 * F64(closed) + 0.2 * (noise.float() - 0.5)
+  })
+}
+
+fn main() {
+  var noise = random.new(1)
+  good = List.filled_by(20, _ => record(200, edit noise))
+  today = record(300, edit noise)
+  limits = Limits { max_stretch: 3 }
+
+  // Take a price from two good cycles, which are aligned with no price.
+  price = timewarp.align(good[0], good[1], absolute_difference, limits).suggested_price()
+  Console.print("price {price.to_fixed(2)}")
+
+  // Average with it.
+  typical = timewarp.average(good, absolute_difference, arithmetic_mean, limits, price: price)
+
+  // Compare a new cycle with that average.
+  alignment = timewarp.align(typical, today, absolute_difference, limits, price)
+  Console.print("{alignment.lingering_steps()} steps linger, cost {alignment.cost.to_fixed(1)}")
+  for stretch in alignment.stretches(tolerance: 1.0) {
+    Console.print("{stretch.first.start}..{stretch.first.end} {stretch.verdict}")
+  }
+}
+```
+```text
+price 1.08
+100 steps linger, cost 141.6
+0..245 alike
+245..400 slower
+400..600 alike
+```
+
+**Too high a price hides real changes of pace.** A pause that's made up for later pays for the steps
+both ways. If that's more than it saves in distance, the series are paired sample by sample, so the
+part is called `alike`, or `different` if the shift takes it beyond your tolerance, and markers aren't
+moved with it. Small, brief features go first. In an average, such a moment is blurred: a peak comes out
+lower and wider, or as several. At a price that's some 10^16 times your distances, rounding loses those
+from the cost altogether.
+
 ## Calls
 Samples can be of any type. The distance is your own function of two samples, and returns 0 or more.
 An infinite distance keeps those two from being paired. Positions count from 0.
 
 | Call | What it does |
 |-|-|
-| `align(first, second, distance, limits)` | Returns the cheapest `Alignment`, with its `pairs`, their `distances` and their `total`. It fails with `:no_pairing` if none fits the limits, `:bad_distance` for one that's negative or NaN, `:infinite_total` if no pairing that fits has a finite total, or `:too_long` for 2^31 samples or more. |
+| `align(first, second, distance, limits, price)` | Returns the `Alignment` that has the lowest `cost`, with its `pairs`, their `distances`, the `total` of those and its number of `lingering_steps()`. It fails with `:no_pairing` if none fits the limits, `:bad_distance` for one that's negative or NaN, `:infinite_total` if no pairing that fits has a finite cost, or `:too_long` for 2^31 samples or more. |
 | `alignment.carry_to_second(markers)`, `carry_to_first(markers)` | Carries positions to the other series. A sample with several partners goes to the middle one. It fails for a position outside the series. |
 | `alignment.stretches(tolerance, change)` | Divides both series into stretches where the second is `alike`, `faster`, `slower` or `different`. Each has its span in both series, its `speed()` and its `max_distance`. |
-| `average(series, distance, mean, limits, effort)` | Returns a typical series of about the median length. For each of its samples, each series gives one value, which is the `mean` of its own samples that were paired with that one, and the sample is the `mean` of those values. It moves one of the series to the median timing and refines it, so a better average may exist. It passes over a guess that an infinite distance rules out, and fails if that leaves none. |
+| `alignment.suggested_price()` | Returns 40 times the median of the distances that are above 0, taking the lower of two middle ones. It's 0 if there are none, and the largest finite number if the product is too large. Ask it of two good recordings that were aligned with no price. |
+| `average(series, distance, mean, limits, effort, price)` | Returns a typical series of about the median length. For each of its samples, each series gives one value, which is the `mean` of its own samples that were paired with that one, and the sample is the `mean` of those values. It moves one of the series to the median timing and refines it, so a better average may exist. It pays the price in every pairing, and compares guesses by their cost. It passes over a guess whose cost is infinite, and fails if that leaves none. |
 
 | Option | Default | Meaning |
 |-|-|-|
-| `Limits.max_stretch` | none | No sample is paired with more than this many. Set it for noisy data, or flat parts will warp to fit their noise. |
+| `Limits.max_stretch` | none | No sample is paired with more than this many. For noisy data, set a `price` too, or flat parts will warp to fit their noise. |
 | `Limits.max_drift` | none | How far the pairing may stray from an even stretch of one series over the other, in samples of the longer. Set it for long series. |
+| `price` | 0 | What each step that lingers adds to the cost. It's finite, and 0 or more. It's no part of `distances`, `total`, `max_distance` or the tolerance, and doesn't change which pairings fit the limits. |
 | `tolerance` | | Paired samples that are further apart than this are `different`, whatever the pace. |
 | `PaceChange.min_ratio`, `min_shift` | 1.25, 5 | A stretch is faster or slower only if one series takes this many times as long, and this many samples more. No part of an `alike` stretch meets both. |
 | `Effort.max_starts`, `max_rounds` | 8, 20 | How many series `average` tries as its first guess, and how often it refines the best. With fewer than 3 starts, a moment that your limits keep the start from reaching may miss its median position. |
@@ -65,9 +121,10 @@ An infinite distance keeps those two from being paired. Positions count from 0.
   with it. If an infinite distance rules out the median timing, the average starts from the timing of
   one of the series instead.
 - A series that your limits keep out of step still counts, and blurs the moments that it can't reach.
+  A moment that isn't worth the price of reaching is blurred in the same way.
 - `average` doesn't look beyond the series for a start. Where infinite distances rule out every start
   that it tries, it fails, though an average may exist.
-- The total is exact, so a large `max_stretch` that binds is slow: 3,000 samples take over 10 seconds
+- The cost is exact, so a large `max_stretch` that binds is slow: 3,000 samples take over 10 seconds
   with a limit of 500, and 0.1 with none.
 - No size is refused for its memory. With no `max_drift`, two series of 100,000 samples need 40 GB, and
   the program may run out.
@@ -78,18 +135,27 @@ An infinite distance keeps those two from being paired. Positions count from 0.
 seconds and 550 MB with a drift of 50 and a stretch of 3. The time also grows with `max_stretch`: a
 limit of 3 doubles it, 100 takes 30 times as long, and 500 about 150 times. Without `max_drift`, the
 limit also takes 16 bytes or more times `max_stretch` for each sample of the second series. A limit
-above 8 costs nothing if the cheapest pairing obeys it anyway. `average` aligns every series once for
+above 8 costs nothing if the cheapest pairing obeys it anyway. A price adds no time of its own, but
+it changes the pairing, so it can change whether that's so. `average` aligns every series once for
 each start and each round, and usually once more for the timing. Under limits it may also do so with
 no `max_stretch` and about twice the `max_drift`, which takes twice the memory.
 
 ## What's proved
+All of this holds at any price.
+
 **The pairing**
 - It covers every sample of both series, never goes backward, and obeys the limits.
-- No pairing that obeys them has a lower total. A total is the floating-point sum from the first pair
-  to the last, so this is exact, rounding included.
-- A series only lingers where that's strictly cheaper than reaching the same pair by moving on in both.
+- No pairing that obeys them has a lower cost. A cost is the floating-point sum from the first pair
+  to the last, with each step's price added as it's taken, so this is exact, rounding included.
+- Its `distances` are just those of the paired samples, and its `total` is their sum. Its `cost` is that
+  pairing's own, is never below the total, and equals it at a price of 0.
+- `lingering_steps()` is the number of steps that linger.
+- A series only lingers where that, with its price, is strictly cheaper than reaching the same pair by
+  moving on in both.
 - `align` says `:no_pairing` exactly when none fits (unless a series is too long), and its other
   failures only happen for the reasons above.
+
+**The suggested price** is as the table of calls says, and is always a valid price.
 
 **Markers**
 - They never swap order, though two may land on one sample.
@@ -112,15 +178,15 @@ Those last two are about `min_ratio` once it's been rounded to a multiple of 2^-
 - Each of its samples is the `mean` of exactly one value from each series, and that value is the `mean`
   of exactly the sample's partners in that series. The pairing covers every sample of the series and
   obeys the limits, though it isn't proved to be the cheapest. `mean` is never given an empty list.
-- It can be paired with every series within the limits, at a finite total.
+- It can be paired with every series within the limits, at a finite total and cost.
 - `:no_series`, `:no_common_length`, `:bad_sample` and a reason of `:too_long` are only reported when
   they're true, and the reason is never `:no_pairing`.
 
-**No panics.** `align`, `carry_to_second`, `carry_to_first`, `stretches` and `average` never panic, and
-always finish, as long as your `distance` and `mean` do the same and memory doesn't run out. The built
-code still tests some indexes and sums, but those tests are proved never to fail. Two mistakes by a
-caller are checked at run time, and do panic: an option that's outside its range, and an empty list
-for `arithmetic_mean`.
+**No panics.** `align`, `lingering_steps`, `suggested_price`, `carry_to_second`, `carry_to_first`,
+`stretches` and `average` never panic, and always finish, as long as your `distance` and `mean` do the
+same and memory doesn't run out. The built code still tests some indexes and sums, but those tests are
+proved never to fail. Two mistakes by a caller are checked at run time, and do panic: an option that's
+outside its range, such as a negative price, and an empty list for `arithmetic_mean`.
 
 The proofs of `align` and `average` are checked for samples that are Ints, with any distance and mean,
 and for the F64 functions that come with the package. They rely on what Stet's own library claims of
@@ -130,12 +196,15 @@ In your own project, `stet prove deps` checks them again. But a `must not panic`
 
 ## What's only tested
 - The rest of the rule on equally cheap pairings, such as which series lingers. The tests compare
-  `align` with a list of every possible pairing, for series of up to 6 samples, and up to 3 by 14 under
-  a generous limit on stretching.
+  `align` with a list of every possible pairing, at several prices, for series of up to 6 samples, and
+  up to 3 by 14 under a generous limit on stretching.
+- That a price keeps noise from being taken for pace, and out of the average. The tests draw noisy
+  cycles of a press.
 - That no change of pace hides in a stretch with the opposite verdict, across several stretches, or in
   a run that parts a sample from some of its partners. The tests try every run of pairs.
 - Where a change of pace begins and ends, `speed()`, and that `stretches` is quick on long series.
 - That `average` succeeds on good data, that more effort doesn't lose an average to an infinite
   distance, and that a reason of `:bad_distance` or `:infinite_total` is true.
-- That the average resembles the series: its length, its timing, and its choice of starts and rounds.
+- That the average resembles the series: its length, its timing, its use of the price, and its choice
+  of starts and rounds.
 - The values of `arithmetic_mean` and the two distances.
