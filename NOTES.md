@@ -1,14 +1,11 @@
 # Notes
 
 ## Open questions about the spec
-- **May `Alignment` gain a field, when today's programs have to build?** It's taken that it may, since
-  an alignment can't tell its cost without keeping it. A program that takes one apart by a pattern that
-  names every field, as in `Alignment { pairs, distances, total }`, has to add `..` to it.
-- **Does "up to twice as long" cover a price that makes a generous `max_stretch` bind?** It's taken not
-  to. A limit above 8 is free while the cheapest pairing obeys it anyway, and slow once it binds, at any
-  price. A price changes the pairing, so it can tip that either way. Two cycles of 10,000 and 13,000
-  samples under a limit of 26 took 1 s with no price, and 7 s with one. Ignoring the limit there, or
-  settling for a dearer pairing, would break rule 2 or 3.
+- **Should a gap be bridged if the joined stretch would no longer be faster or slower?** The ticket on
+  gaps bridges every brief one, but that can break rule 6, which it doesn't name. Two pauses of 5 samples
+  with 60 alike ones between them take 72 samples against 62, which is short of the default `min_ratio`.
+  If the gap runs a little fast, a stretch that's called slower could even have a speed above 1. So
+  rule 6 is kept, and such a gap stays. Gaps between `different` stretches are never affected.
 
 ## Rules that must always hold
 1. The pairing covers every sample of both series, and never goes backward.
@@ -28,6 +25,8 @@
 11. The price is never part of the distance between two samples, and never changes whether a pairing
     fits my limits.
 12. With a price of 0, every answer is what it was before there was a price.
+13. With a gap of 0, every answer is what it was before gaps could be bridged.
+14. A sample that's faster, slower or different with a gap of 0 has that same verdict at any gap.
 
 ## Other rules
 - Two empty series have an empty pairing. An empty series and another have none.
@@ -46,6 +45,8 @@
 - A sample and all its partners are in the same stretch, so one real difference during a pause makes
   the whole pause `different`.
 - A difference in value ends a change of pace, and the parts on each side are judged separately.
+- Where several brief gaps in a row can't all be bridged under rule 6, the earliest that can be goes
+  first, and so on until none can. So a larger `max_gap` may bridge an earlier gap in place of a later.
 - `min_ratio` is rounded down to a multiple of 2^-32, so 55 samples against 50 reach a ratio of 1.1.
 - Of two middle lengths, the average has the shorter. Where the limits change its length, each moment
   goes to the sample nearest its stretched position.

@@ -125,7 +125,8 @@ An infinite distance keeps those two from being paired. Positions count from 0.
 - `average` doesn't look beyond the series for a start. Where infinite distances rule out every start
   that it tries, it fails, though an average may exist.
 - The cost is exact, so a large `max_stretch` that binds is slow: 3,000 samples take over 10 seconds
-  with a limit of 500, and 0.1 with none.
+  with a limit of 500, and 0.1 with none. That's so even where it only binds because of a price.
+- An `Alignment` may gain fields, so end a pattern that takes one apart with `..`.
 - No size is refused for its memory. With no `max_drift`, two series of 100,000 samples need 40 GB, and
   the program may run out.
 
