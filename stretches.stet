@@ -23,10 +23,13 @@ pub type Tolerance = F64 where it >= 0.0
 // Lists the stretches in order. They cover each series with no gap or overlap, and neighbors have
 // different verdicts. Paired samples that are more than `tolerance` apart really differ, and any
 // part of the pairing that meets both of `change`'s thresholds is kept out of an `alike` stretch.
+// Two `different` stretches are joined across an `alike` one that has no more than `max_gap`
+// samples in each series.
 pub fn Alignment.stretches(
   self,
   tolerance: Tolerance,
   change: PaceChange = PaceChange {},
+  max_gap: Gap = 0,
 ) -> List<Stretch> {
   claim never panics
   claim terminates
@@ -47,6 +50,11 @@ pub fn Alignment.stretches(
 
   claim every at in 1..result.size { result[at - 1].verdict != result[at].verdict }
 
+  bridge_gaps(@pieces(tolerance, change), max_gap)
+}
+
+// The stretches as they are before any gap is bridged.
+fn Alignment.pieces(self, tolerance: Tolerance, change: PaceChange) -> List<Stretch> {
   blocks = @blocks(tolerance)
   var stretches = List<Stretch>(), next: Size = 0
   while next < blocks.size {

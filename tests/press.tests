@@ -54,6 +54,21 @@ fn expect_long_hold(alignment: Alignment) {
   }
 }
 
+test "a hold at the edge of the tolerance is one difference, once its gaps are bridged" (
+  seed: u32,
+) {
+  var rng = random.new(seed)
+  first = press_cycle(300, edit rng)
+  var second = press_cycle(300, edit rng)
+  for at in 250..550 { second[at] += 1.0 }
+
+  stretches = align(first, second, absolute_difference, limits, 1.0).stretches(1.0, max_gap: 30)
+  expect stretches.map(stretch => stretch.verdict) == [:alike, :different, :alike]
+  for span in [stretches[1].first, stretches[1].second] {
+    expect span.start >= 250 and span.end <= 550
+  }
+}
+
 fn deviation(samples: [F64]) -> F64 {
   mean = arithmetic_mean(samples)
   arithmetic_mean(samples.map(sample => (sample - mean) * (sample - mean))).sqrt()
