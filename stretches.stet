@@ -23,8 +23,8 @@ pub type Tolerance = F64 where it >= 0.0
 // Lists the stretches in order. They cover each series with no gap or overlap, and neighbors have
 // different verdicts. Paired samples that are more than `tolerance` apart really differ, and any
 // part of the pairing that meets both of `change`'s thresholds is kept out of an `alike` stretch.
-// Two `different` stretches are joined across an `alike` one that has no more than `max_gap`
-// samples in each series.
+// Two stretches with the same verdict are joined across an `alike` one that has no more than
+// `max_gap` samples in each series, unless that would leave a change of pace short of a threshold.
 pub fn Alignment.stretches(
   self,
   tolerance: Tolerance,
@@ -50,7 +50,7 @@ pub fn Alignment.stretches(
 
   claim every at in 1..result.size { result[at - 1].verdict != result[at].verdict }
 
-  bridge_gaps(@pieces(tolerance, change), max_gap)
+  bridge_gaps(@pieces(tolerance, change), max_gap, change)
 }
 
 // The stretches as they are before any gap is bridged.

@@ -48,6 +48,56 @@ test "a gap has to be brief in both series" {
   expect report(held, ramp(10), 5) == "alike 0..2, different 2..9 2..7, alike 9..12 7..10"
 }
 
+// A ramp in which the sample at each of these positions comes that many times.
+fn paused(count: Size, holds: [(Int, Size)]) -> List<F64> {
+  var samples = List<F64>()
+  for at, sample in ramp(count) {
+    samples.grow_by(holds.first_where(hold => hold.0 == at)?.1 else 1, sample)
+  }
+
+  samples
+}
+
+test "a joined change of pace has the speed and the largest distance of all that it covers" {
+  dragging = paused(100, [(10, 11), (40, 11)]).map(it => if it == 300.0 { 300.5 } else { it })
+  expect report(ramp(100), dragging, 28)
+    == "alike 0..10, slower 10..11 10..21, alike 11..40 21..50, slower 40..41 50..61, "
+      + "alike 41..100 61..120"
+  expect report(ramp(100), dragging, 29)
+    == "alike 0..10, slower 10..41 10..61, alike 41..100 61..120"
+  expect report(dragging, ramp(100), 29)
+    == "alike 0..10, faster 10..61 10..41, alike 61..120 41..100"
+
+  (slower, faster) = (stretches(ramp(100), dragging, 29)[1], stretches(dragging, ramp(100), 29)[1])
+  expect (slower.speed(), slower.max_distance) == (31.0 / 51.0, 0.5)
+  expect (faster.speed(), faster.max_distance) == (51.0 / 31.0, 0.5)
+}
+
+test "a gap stays if the joined stretch would fall short of the ratio" {
+  expect report(ramp(40), paused(40, [(0, 6), (39, 6)]), 1000) == "slower 0..40 0..50"
+  expect report(ramp(41), paused(41, [(0, 6), (40, 6)]), 1000)
+    == "slower 0..1 0..6, alike 1..40 6..45, slower 40..41 45..51"
+  expect report(paused(41, [(0, 6), (40, 6)]), ramp(41), 1000)
+    == "faster 0..6 0..1, alike 6..45 1..40, faster 45..51 40..41"
+}
+
+test "a stretch that ran faster as a whole is never called slower" {
+  hurried = paused(200, List.filled_by(15, step => (30 + 10 * step, 2)))
+  expect report(hurried, paused(200, [(0, 6), (199, 6)]), 1000)
+    == "slower 0..1 0..6, alike 1..214 6..204, slower 214..215 204..210"
+}
+
+test "gaps in a row give one stretch if the whole is a change, though its start alone isn't" {
+  expect report(ramp(121), paused(121, [(0, 6), (60, 6), (120, 31)]), 59) == "slower 0..121 0..161"
+}
+
+test "of gaps in a row that can't all be bridged, the earliest that can be goes first" {
+  expect report(ramp(71), paused(71, [(0, 6), (35, 6), (70, 6)]), 34)
+    == "slower 0..36 0..46, alike 36..70 46..80, slower 70..71 80..86"
+  expect report(ramp(96), paused(96, [(0, 6), (60, 6), (95, 6)]), 59)
+    == "slower 0..1 0..6, alike 1..60 6..65, slower 60..96 65..111"
+}
+
 test "an alike stretch between unlike verdicts stays, and empty series have no stretches" {
   max_gap = each(0, 1, 2, 7, 1000, Int.max_value())
   mixed: List<F64> = [0, 10, 23, 30, 40, 50, 50, 50, 50, 50, 50, 50, 60, 70, 83, 90, 100, 110]

@@ -40,6 +40,13 @@ test "a hold that ran long is the only change of pace" (seed: u32) {
   expect_long_hold(align(first, second, absolute_difference, limits, 1.0))
 }
 
+test "a hold that ran long is one stretch, once its gaps are bridged" (seed: u32) {
+  var rng = random.new(seed)
+  (first, second) = (press_cycle(300, edit rng), press_cycle(450, edit rng))
+  stretches = align(first, second, absolute_difference, limits, 1.0).stretches(1.0, max_gap: 300)
+  expect stretches.map(stretch => stretch.verdict) == [:alike, :slower, :alike]
+}
+
 // The second cycle held for 450 samples, and the first for 300.
 fn expect_long_hold(alignment: Alignment) {
   found = alignment.stretches(1.0).filter(stretch => stretch.verdict != :alike)
