@@ -1,6 +1,6 @@
 // Checks each stretch against the pairs that it stands for, by counting them.
 import random
-import timewarp { Alignment, Limits, PaceChange, Span, Stretch, absolute_difference, align }
+import timewarp { Alignment, Gap, Limits, PaceChange, Span, Stretch, absolute_difference, align }
 
 fn covers(spans: [Span], size: Size) -> Bool {
   var next = 0
@@ -67,6 +67,70 @@ fn expect_no_hidden_change(stretches: [Stretch], alignment: Alignment, change: P
   }
 }
 
+fn is_brief_gap(stretches: [Stretch], at: Int, max_gap: Gap) -> Bool {
+  0 < at < stretches.size - 1
+    and stretches[at].verdict == :alike
+    and stretches[at - 1].verdict == stretches[at + 1].verdict
+    and max(stretches[at].first.size(), stretches[at].second.size()) <= max_gap
+}
+
+// One stretch for all of these, or none if their verdict wouldn't be true of it.
+fn as_one(run: [Stretch], change: PaceChange) -> Stretch? {
+  last = try run.last()
+  whole = Stretch {
+    verdict: last.verdict,
+    first: Span { start: run[0].first.start, end: last.first.end },
+    second: Span { start: run[0].second.start, end: last.second.end },
+    max_distance: try run.map(it => it.max_distance).max(),
+  }
+
+  is_true = match whole.verdict {
+    :slower => is_change(whole.second.size(), whole.first.size(), change)
+    :faster => is_change(whole.first.size(), whole.second.size(), change)
+    else => true
+  }
+
+  if is_true { whole } else { none }
+}
+
+// A slow model. It joins each run of brief gaps as the ticket says. Only where the verdict wouldn't
+// be true of the whole run does it go gap by gap.
+fn bridged(stretches: [Stretch], max_gap: Gap, change: PaceChange) -> List<Stretch> {
+  var joined = List<Stretch>(), start = 0
+  while start < stretches.size {
+    var end = start + 1
+    while is_brief_gap(stretches, end, max_gap) { end += 2 }
+
+    run = stretches[start..end]
+    joined += if as_one(run, change) is some(whole) { [whole] } else { gap_by_gap(run, change) }
+    start = end
+  }
+
+  joined
+}
+
+fn gap_by_gap(run: [Stretch], change: PaceChange) -> List<Stretch> {
+  for at in 1..run.size by 2 {
+    if as_one(run[at - 1..at + 2], change) is some(whole) {
+      return gap_by_gap(run[..at - 1] + [whole] + run[at + 2..], change)
+    }
+  }
+
+  copy run
+}
+
+fn expect_verdicts_kept(before: [Stretch], after: [Stretch]) {
+  for was in before {
+    expect was.verdict == :alike or after.any(now => {
+      now.verdict == was.verdict
+        and now.first.start <= was.first.start
+        and was.first.end <= now.first.end
+        and now.second.start <= was.second.start
+        and was.second.end <= now.second.end
+    })
+  }
+}
+
 fn expect_true_report(
   first: [F64],
   second: [F64],
@@ -75,15 +139,21 @@ fn expect_true_report(
   change: PaceChange,
 ) {
   alignment = align(first, second, absolute_difference, limits)
-  stretches = alignment.stretches(tolerance, change)
-  expect covers(stretches.map(stretch => stretch.first), first.size)
-  expect covers(stretches.map(stretch => stretch.second), second.size)
-  for at, stretch in stretches {
-    expect at == 0 or stretches[at - 1].verdict != stretch.verdict
-    expect_truthful(stretch, alignment, tolerance, change)
-  }
+  unbridged = alignment.stretches(tolerance, change)
+  gaps: List<Gap> = [0, 2, 6, Int.max_value()]
+  for max_gap in gaps {
+    stretches = alignment.stretches(tolerance, change, max_gap)
+    expect covers(stretches.map(stretch => stretch.first), first.size)
+    expect covers(stretches.map(stretch => stretch.second), second.size)
+    for at, stretch in stretches {
+      expect at == 0 or stretches[at - 1].verdict != stretch.verdict
+      expect_truthful(stretch, alignment, tolerance, change)
+    }
 
-  expect_no_hidden_change(stretches, alignment, change)
+    expect_no_hidden_change(stretches, alignment, change)
+    expect_verdicts_kept(unbridged, stretches)
+    expect stretches == bridged(unbridged, max_gap, change)
+  }
 }
 
 fn uneven_ramp(edit rng: random.Rng) -> List<F64> {
@@ -156,5 +226,21 @@ test "the verdicts are true of a pace that's near the thresholds" (seed: u32) {
   }))
 
   change = PaceChange { min_ratio: 1.0 + F64(1 + rng.below(8)) / 8.0, min_shift: 1 + rng.below(9) }
+  expect_true_report(first, second, Limits {}, 0.25, change)
+}
+
+// Short pauses far apart are too weak to join, until a long one comes after them.
+test "the verdicts are true of pauses of all sizes, with gaps between them" (seed: u32) {
+  var rng = random.new(seed), steps = List<Int?>()
+  direction = if rng.below(2) == 0 { 1 } else { -1 }
+  for _ in 0..8 {
+    steps.push(direction * (3 + rng.below(if rng.below(4) == 0 { 20 } else { 2 })))
+    for _ in 0..rng.below(12) {
+      steps.push(if rng.below(6) == 0 { -direction } else { 0 })
+    }
+  }
+
+  (first, second) = rising(steps)
+  change = PaceChange { min_ratio: 1.0 + F64(1 + rng.below(8)) / 8.0, min_shift: 3 }
   expect_true_report(first, second, Limits {}, 0.25, change)
 }
