@@ -50,7 +50,9 @@ pub fn Alignment.stretches(
 
   claim every at in 1..result.size { result[at - 1].verdict != result[at].verdict }
 
-  bridge_gaps(@pieces(tolerance, change), max_gap, change)
+  pieces = @pieces(tolerance, change)
+  if max_gap == 0 { return pieces }
+  bridge_gaps(pieces, max_gap, change)
 }
 
 // The stretches as they are before any gap is bridged.

@@ -46,7 +46,19 @@ fn find_faint_changes(length: Size) {
   ensure(slower.all(it => it.first.size() == 6 and it.second.size() == 11), "their lengths")
 }
 
-data TooSlow { pauses: Int, hurries: Int, change: PaceChange }
+// Every other sample is different, which gives as many gaps as there can be.
+fn bridge_most_gaps(length: Size) {
+  even = List.filled_by(length, at => F64(10 * at))
+  bumpy = List.filled_by(length, at => F64(10 * at + at % 2))
+  alignment =
+    timewarp.align(even, bumpy, absolute_difference, Limits { max_stretch: 1, max_drift: 0 })
+  ensure(alignment.stretches(0.0).size == length, "the number of pieces")
+
+  verdicts = alignment.stretches(0.0, max_gap: 1).map(stretch => stretch.verdict)
+  ensure(verdicts == [:alike, :different], "the joined difference")
+}
+
+data TooSlow { pauses: Int, hurries: Int, change: PaceChange, max_gap: Int }
 
 // Of every 12 values, about `pauses` are held in the second series, and `hurries` in the first.
 fn uneven(pauses: Int, hurries: Int, edit rng: random.Rng) -> Alignment {
@@ -60,11 +72,12 @@ fn uneven(pauses: Int, hurries: Int, edit rng: random.Rng) -> Alignment {
   timewarp.align(first, second, absolute_difference, Limits { max_drift: 50 })
 }
 
-// Listing the stretches is quick, whatever the pace and the thresholds.
+// Listing the stretches is quick, whatever the pace, the thresholds and the gap.
 fn judge_quickly() {
   var rng = random.new(1)
   ratios: List<timewarp.Ratio> = [1.0 + F64.epsilon(), 1.1, 1.25, 1.5, 2.0, F64.infinity()]
   shifts: List<timewarp.Positive> = [1, 5, 1000, 50_000, Int.max_value()]
+  gaps: List<timewarp.Gap> = [0, 5, Int.max_value()]
   for (pauses, hurries) in [(3, 0), (0, 3), (12, 0), (0, 12), (6, 2), (2, 6), (4, 4)] {
     alignment = uneven(pauses, hurries, edit rng)
     for min_ratio in ratios {
@@ -72,11 +85,13 @@ fn judge_quickly() {
         change = PaceChange { min_ratio, min_shift }
 
         // Each call takes about 10 ms. The tolerance lets no difference cut a search short.
-        _ = tasks.isolated(
-          limits: tasks.Limits { cpu: :total(1s) },
-          () => alignment.stretches(F64.infinity(), change).size,
-        ) catch tasks.StopReport(_) {
-          fail TooSlow { pauses, hurries, change }
+        for max_gap in gaps {
+          _ = tasks.isolated(
+            limits: tasks.Limits { cpu: :total(1s) },
+            () => alignment.stretches(F64.infinity(), change, max_gap).size,
+          ) catch tasks.StopReport(_) {
+            fail TooSlow { pauses, hurries, change, max_gap }
+          }
         }
       }
     }
@@ -104,6 +119,7 @@ fn main() {
   compare(10_000, Limits {}, 0.5)
   compare(500_000, Limits { max_stretch: 2, max_drift: 25 }, 0.5)
   find_faint_changes(500_000)
+  bridge_most_gaps(1_000_000)
   judge_quickly()
   refuse_too_long()
 

@@ -89,6 +89,10 @@ test "a stretch that ran faster as a whole is never called slower" {
 
 test "gaps in a row give one stretch if the whole is a change, though its start alone isn't" {
   expect report(ramp(121), paused(121, [(0, 6), (60, 6), (120, 31)]), 59) == "slower 0..121 0..161"
+
+  // No two of the short pauses can be joined, until the long one at the end carries them all.
+  halting = paused(501, List.filled_by(10, step => (50 * step, 6)) + [(500, 101)])
+  expect report(ramp(501), halting, 49) == "slower 0..501 0..651"
 }
 
 test "of gaps in a row that can't all be bridged, the earliest that can be goes first" {
