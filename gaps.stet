@@ -8,16 +8,27 @@ pub type Gap = Int where it >= 0
 // A join may strengthen a change of pace enough to bridge the gap before it, so that's tried again.
 // Each join removes two stretches for good, which keeps the time linear.
 fn bridge_gaps(pieces: [Stretch], max_gap: Gap, change: PaceChange) -> List<Stretch> {
-  var stretches = List<Stretch>()
-  for piece in pieces {
-    var last = piece
-    while stretches is [.., before, gap]
-        and bridge(before, gap, last, max_gap, change) is some(whole) {
-      stretches.truncate(stretches.size - 2)
-      last = whole
-    }
+  proved require is_chain(pieces) and are_judged(pieces, change)
+  claim stands_for_pieces(result, pieces, pieces.size, max_gap, change)
+  claim leaves_no_gap(result, result.size, max_gap, change)
 
-    stretches.push(last)
+  var stretches = List<Stretch>()
+  for at, piece in pieces {
+    invariant stands_for_pieces(stretches, pieces, at, max_gap, change)
+    invariant leaves_no_gap(stretches, stretches.size, max_gap, change)
+
+    proof piece_is_bridged(pieces, at, max_gap)
+    stretches.push(piece)
+    while stretches is [.., before, gap, after]
+        and bridge(before, gap, after, max_gap, change) is some(whole) {
+      invariant stands_for_pieces(stretches, pieces, at + 1, max_gap, change)
+      invariant leaves_no_gap(stretches, stretches.size - 1, max_gap, change)
+      decreases stretches.size
+
+      proof gap_is_bridged(before, gap, after, whole, pieces, max_gap)
+      stretches.truncate(stretches.size - 3)
+      stretches.push(whole)
+    }
   }
 
   stretches
@@ -31,6 +42,11 @@ fn bridge(
   max_gap: Gap,
   change: PaceChange,
 ) -> Stretch? {
+  proved require touches(before, gap) and touches(gap, after) and before.verdict != gap.verdict
+  claim (result is not none)
+    == (is_brief_gap(before, gap, after, max_gap) and is_true_across(before, after, change))
+  claim if result is some(whole) { is_made_of(whole, before, gap, after) }
+
   if gap.verdict != :alike or before.verdict != after.verdict { return none }
   if gap.first.size() > max_gap or gap.second.size() > max_gap { return none }
 
@@ -43,4 +59,80 @@ fn bridge(
   pace = change.pace(is_slower: whole.verdict == :slower)
   lag = pace.lag(whole.first.size(), whole.second.size())
   if lag.shift >= pace.shift and lag.lead >= 0 { whole } else { none }
+}
+
+// The claims about gaps are written in terms of these definitions, which are never compiled.
+
+spec fn is_brief_gap(before: Stretch, gap: Stretch, after: Stretch, max_gap: Int) -> Bool {
+  gap.verdict == :alike
+    and before.verdict == after.verdict
+    and gap.first.end - gap.first.start <= max_gap
+    and gap.second.end - gap.second.start <= max_gap
+}
+
+// A change of pace from the start of one stretch to the end of a later one meets both thresholds.
+spec fn is_true_across(first: Stretch, last: Stretch, change: PaceChange) -> Bool {
+  in_first = last.first.end - first.first.start
+  in_second = last.second.end - first.second.start
+  match first.verdict {
+    :slower => change.is_met(in_second, in_first)
+    :faster => change.is_met(in_first, in_second)
+    :alike | :different => true
+  }
+}
+
+// Among the first `count` stretches, no brief gap could be bridged.
+spec fn leaves_no_gap(stretches: [Stretch], count: Int, max_gap: Int, change: PaceChange) -> Bool {
+  count <= stretches.size and every at in 2..count {
+    if is_brief_gap(stretches[at - 2], stretches[at - 1], stretches[at], max_gap) {
+      not is_true_across(stretches[at - 2], stretches[at], change)
+    }
+  }
+}
+
+// The stretch is made of the pieces from start up to end. Each has its verdict, or is a brief gap
+// between two that do.
+spec fn bridges(stretch: Stretch, pieces: [Stretch], start: Int, end: Int, max_gap: Int) -> Bool {
+  spans(stretch, pieces, start, end)
+    and pieces[start].verdict == stretch.verdict
+    and pieces[end - 1].verdict == stretch.verdict
+    and (if stretch.verdict == :alike { end == start + 1 })
+    and every at in start + 1..end - 1 {
+      pieces[at].verdict == stretch.verdict
+        or is_brief_gap(pieces[at - 1], pieces[at], pieces[at + 1], max_gap)
+    }
+}
+
+// It has their samples, and the largest of their distances.
+spec fn spans(stretch: Stretch, parts: [Stretch], start: Int, end: Int) -> Bool {
+  0 <= start < end <= parts.size
+    and stretch.first.start == parts[start].first.start
+    and stretch.second.start == parts[start].second.start
+    and stretch.first.end == parts[end - 1].first.end
+    and stretch.second.end == parts[end - 1].second.end
+    and (every at in start..end { parts[at].max_distance <= stretch.max_distance })
+    and any at in start..end { parts[at].max_distance == stretch.max_distance }
+}
+
+spec fn is_bridged(stretch: Stretch, pieces: [Stretch], max_gap: Int) -> Bool {
+  any start in 0..pieces.size {
+    any end in 1..=pieces.size { bridges(stretch, pieces, start, end, max_gap) }
+  }
+}
+
+// Each piece that isn't alike lies inside a stretch that has its verdict.
+spec fn keeps_verdicts(stretches: [Stretch], pieces: [Stretch]) -> Bool {
+  every piece in pieces {
+    if piece.verdict != :alike {
+      any stretch in stretches { keeps(stretch, piece) }
+    }
+  }
+}
+
+spec fn keeps(stretch: Stretch, piece: Stretch) -> Bool {
+  stretch.verdict == piece.verdict
+    and stretch.first.start <= piece.first.start
+    and piece.first.end <= stretch.first.end
+    and stretch.second.start <= piece.second.start
+    and piece.second.end <= stretch.second.end
 }

@@ -50,13 +50,23 @@ pub fn Alignment.stretches(
 
   claim every at in 1..result.size { result[at - 1].verdict != result[at].verdict }
 
+  // Only brief gaps are bridged, and one only stays where the joined verdict wouldn't be true.
+  claim if max_gap == 0 { identical(result, @pieces(tolerance, change)) }
+  claim every stretch in result { is_bridged(stretch, @pieces(tolerance, change), max_gap) }
+  claim leaves_no_gap(result, result.size, max_gap, change)
+  claim keeps_verdicts(result, @pieces(tolerance, change))
+
   pieces = @pieces(tolerance, change)
-  if max_gap == 0 { return pieces }
-  bridge_gaps(pieces, max_gap, change)
+  spec unbridged = pieces
+  stretches = if max_gap == 0 { pieces } else { bridge_gaps(pieces, max_gap, change) }
+  proof bridging_is_true(stretches, unbridged, self, tolerance, change, max_gap)
+  stretches
 }
 
 // The stretches as they are before any gap is bridged.
 fn Alignment.pieces(self, tolerance: Tolerance, change: PaceChange) -> List<Stretch> {
+  claim are_pieces(result, self, tolerance, change)
+
   blocks = @blocks(tolerance)
   var stretches = List<Stretch>(), next: Size = 0
   while next < blocks.size {
@@ -76,6 +86,7 @@ fn Alignment.pieces(self, tolerance: Tolerance, change: PaceChange) -> List<Stre
 
   proof stretches_are_true(stretches, blocks, self, tolerance)
   proof alike_stretches_are_steady(stretches, blocks, self, tolerance, change)
+  proof cover_is_in_order(stretches, pairing.rows_of(@pairs), pairing.columns_of(@pairs))
   stretches
 }
 

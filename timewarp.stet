@@ -4,7 +4,7 @@
 pub module
 
 part markers, stretches, pace, gaps, price, average, timing
-part proofs/stretches, proofs/pace, proofs/price, proofs/average
+part proofs/stretches, proofs/pace, proofs/gaps, proofs/price, proofs/average
 
 import ./limits { Grid, Length }
 import ./pairing { can_pair, fits, total_distance }

@@ -91,18 +91,11 @@ proof fn blocks_grow(
   prove is_summary(last, pairs, alignment.distances, at + 1)
 }
 
-// The stretch is made of the blocks from start up to end.
+// The stretch is made of the blocks from start up to end, and is only different if they all are.
 spec fn joins(stretch: Stretch, blocks: [Stretch], start: Int, end: Int) -> Bool {
-  0 <= start < end <= blocks.size
-    and stretch.first.start == blocks[start].first.start
-    and stretch.second.start == blocks[start].second.start
-    and stretch.first.end == blocks[end - 1].first.end
-    and stretch.second.end == blocks[end - 1].second.end
-    and (every at in start..end {
-      blocks[at].max_distance <= stretch.max_distance
-        and (blocks[at].verdict == :different) == (stretch.verdict == :different)
-    })
-    and any at in start..end { blocks[at].max_distance == stretch.max_distance }
+  spans(stretch, blocks, start, end) and every at in start..end {
+    (blocks[at].verdict == :different) == (stretch.verdict == :different)
+  }
 }
 
 spec fn is_joined(stretch: Stretch, blocks: [Stretch]) -> Bool {
@@ -185,15 +178,15 @@ proof fn joined_is_summary(
   start: Int,
   end: Int,
   alignment: Alignment,
-  tolerance: F64,
 ) {
   spec pairs = alignment.pairs
   spec distances = alignment.distances
 
-  require are_blocks(blocks, alignment, tolerance, pairs.size), joins(stretch, blocks, start, end)
+  require is_chain(blocks), covers(blocks, pairing.rows_of(pairs), pairing.columns_of(pairs))
+  require every block in blocks { is_summary(block, pairs, distances, pairs.size) }
+  require spans(stretch, blocks, start, end)
 
   claim is_summary(stretch, pairs, distances, pairs.size)
-  claim (stretch.verdict == :different) == (stretch.max_distance > tolerance)
 
   prove every at in 0..pairs.size {
     is_inside(stretch.first, pairs[at].first) == is_inside(stretch.second, pairs[at].second)
@@ -219,16 +212,11 @@ proof fn stretches_are_true(
   spec distances = alignment.distances
 
   require are_blocks(blocks, alignment, tolerance, pairs.size)
-  require covers(stretches, pairing.rows_of(pairs), pairing.columns_of(pairs))
   require every stretch in stretches { is_joined(stretch, blocks) }
 
   claim every stretch in stretches {
     is_summary(stretch, pairs, distances, pairs.size)
       and (stretch.verdict == :different) == (stretch.max_distance > tolerance)
-  }
-
-  claim every at, pair in pairs {
-    if distances[at] > tolerance { is_flagged(stretches, pair) }
   }
 
   prove every stretch in stretches {
@@ -241,17 +229,6 @@ proof fn stretches_are_true(
       }
     }
   } by {
-    joined_is_summary(stretch, blocks, start, end, alignment, tolerance)
-  }
-
-  prove every stretch in stretches {
-    is_summary(stretch, pairs, distances, pairs.size)
-      and (stretch.verdict == :different) == (stretch.max_distance > tolerance)
-  }
-
-  prove every at, pair in pairs {
-    if distances[at] > tolerance { is_flagged(stretches, pair) }
-  } by {
-    has_row(stretches, pairing.rows_of(pairs), pairing.columns_of(pairs), pair.first)
+    joined_is_summary(stretch, blocks, start, end, alignment)
   }
 }
