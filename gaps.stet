@@ -90,6 +90,26 @@ spec fn leaves_no_gap(stretches: [Stretch], count: Int, max_gap: Int, change: Pa
   }
 }
 
+// Nor could several in a row be bridged at once.
+spec fn leaves_no_run(stretches: [Stretch], max_gap: Int, change: PaceChange) -> Bool {
+  every last in 0..stretches.size {
+    every first in 0..last {
+      if is_run(stretches, first, last, max_gap) {
+        not is_true_across(stretches[first], stretches[last], change)
+      }
+    }
+  }
+}
+
+// From the first to the last, every other stretch is a brief gap.
+spec fn is_run(stretches: [Stretch], first: Int, last: Int, max_gap: Int) -> Bool {
+  0 <= first < last < stretches.size and (last - first) % 2 == 0 and every at in first + 1..last {
+    if (at - first) % 2 == 1 {
+      is_brief_gap(stretches[at - 1], stretches[at], stretches[at + 1], max_gap)
+    }
+  }
+}
+
 // The stretch is made of the pieces from start up to end. Each has its verdict, or is a brief gap
 // between two that do.
 spec fn bridges(stretch: Stretch, pieces: [Stretch], start: Int, end: Int, max_gap: Int) -> Bool {

@@ -54,12 +54,20 @@ pub fn Alignment.stretches(
   claim if max_gap == 0 { identical(result, @pieces(tolerance, change)) }
   claim every stretch in result { is_bridged(stretch, @pieces(tolerance, change), max_gap) }
   claim leaves_no_gap(result, result.size, max_gap, change)
+  claim leaves_no_run(result, max_gap, change)
   claim keeps_verdicts(result, @pieces(tolerance, change))
 
   pieces = @pieces(tolerance, change)
   spec unbridged = pieces
   stretches = if max_gap == 0 { pieces } else { bridge_gaps(pieces, max_gap, change) }
   proof bridging_is_true(stretches, unbridged, self, tolerance, change, max_gap)
+  proof no_run_is_left(
+    stretches,
+    pairing.rows_of(@pairs),
+    pairing.columns_of(@pairs),
+    max_gap,
+    change,
+  )
   stretches
 }
 

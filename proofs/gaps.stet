@@ -221,3 +221,71 @@ proof fn bridging_is_true(
     has_row(stretches, pairing.rows_of(pairs), pairing.columns_of(pairs), pair.first)
   }
 }
+
+// If two changes of pace fall short when joined, the first has lost its lead by the end of the gap.
+proof fn gap_outweighs(before: Stretch, after: Stretch, change: PaceChange) {
+  spec pace = change.pace(before.verdict == :slower)
+
+  require before.verdict is :slower | :faster, after.verdict == before.verdict
+  require before.first.start <= after.first.start, before.second.start <= after.second.start
+  require has_true_pace(after, change), not is_true_across(before, after, change)
+
+  claim pace.is_met(after, after), not pace.is_met(before, after)
+  claim pace.before(after).lead < pace.before(before).lead
+
+  lags_match_lengths(after, after, change)
+  lags_match_lengths(before, after, change)
+}
+
+proof fn run_falls_short(
+  stretches: [Stretch],
+  first: Int,
+  last: Int,
+  max_gap: Int,
+  change: PaceChange,
+) {
+  require is_run(stretches, first, last, max_gap), are_judged(stretches, change)
+  require covers(
+    stretches,
+    rows_in(stretches, stretches.size),
+    columns_in(stretches, stretches.size),
+  )
+  require leaves_no_gap(stretches, stretches.size, max_gap, change)
+
+  spec pace = change.pace(stretches[first].verdict == :slower)
+
+  claim stretches[first].verdict is :slower | :faster
+  claim stretches[last].verdict == stretches[first].verdict
+  claim pace.before(stretches[last]).lead < pace.before(stretches[first]).lead
+  claim pace.is_met(stretches[last], stretches[last])
+  claim not pace.is_met(stretches[first], stretches[last])
+
+  decreases last
+
+  prove is_brief_gap(stretches[last - 2], stretches[last - 1], stretches[last], max_gap)
+  gap_outweighs(stretches[last - 2], stretches[last], change)
+  if first < last - 2 { run_falls_short(stretches, first, last - 2, max_gap, change) }
+}
+
+proof fn no_run_is_left(
+  stretches: [Stretch],
+  rows: Int,
+  columns: Int,
+  max_gap: Int,
+  change: PaceChange,
+) {
+  require covers(stretches, rows, columns), are_judged(stretches, change)
+  require leaves_no_gap(stretches, stretches.size, max_gap, change)
+  claim leaves_no_run(stretches, max_gap, change)
+
+  prove every last in 0..stretches.size {
+    every first in 0..last {
+      if is_run(stretches, first, last, max_gap) {
+        not is_true_across(stretches[first], stretches[last], change)
+      }
+    }
+  } by {
+    run_falls_short(stretches, first, last, max_gap, change)
+    lags_match_lengths(stretches[first], stretches[last], change)
+  }
+}
