@@ -15,6 +15,8 @@ fn bridge_gaps(pieces: [Stretch], max_gap: Gap, change: PaceChange) -> List<Stre
   var stretches = List<Stretch>()
   for at, piece in pieces {
     invariant stands_for_pieces(stretches, pieces, at, max_gap, change)
+
+    // No gap is left that could be bridged, so only the new piece can lead to a join.
     invariant leaves_no_gap(stretches, stretches.size, max_gap, change)
 
     proof piece_is_bridged(pieces, at, max_gap)

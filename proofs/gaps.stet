@@ -165,11 +165,6 @@ proof fn verdict_is_kept(stretches: [Stretch], pieces: [Stretch], max_gap: Int, 
 
   row = pieces[at].first.start
   has_row(stretches, rows, columns, row)
-  if stretches.find_where(stretch => is_inside(stretch.first, row)) is some(k) {
-    (start, end) = run_of(stretches[k], pieces, max_gap)
-    prove start <= at < end
-    prove keeps(stretches[k], pieces[at])
-  }
 }
 
 proof fn bridging_is_true(
@@ -198,7 +193,6 @@ proof fn bridging_is_true(
     piece_is_bridged(pieces, at, max_gap)
   }
 
-  prove every stretch in stretches { is_bridged(stretch, pieces, max_gap) }
   prove every stretch in stretches {
     is_summary(stretch, pairs, alignment.distances, pairs.size)
       and (stretch.verdict == :different) == (stretch.max_distance > tolerance)
@@ -232,9 +226,6 @@ proof fn gap_outweighs(before: Stretch, after: Stretch, change: PaceChange) {
 
   claim pace.is_met(after, after), not pace.is_met(before, after)
   claim pace.before(after).lead < pace.before(before).lead
-
-  lags_match_lengths(after, after, change)
-  lags_match_lengths(before, after, change)
 }
 
 proof fn run_falls_short(
@@ -286,6 +277,5 @@ proof fn no_run_is_left(
     }
   } by {
     run_falls_short(stretches, first, last, max_gap, change)
-    lags_match_lengths(stretches[first], stretches[last], change)
   }
 }

@@ -93,10 +93,7 @@ proof fn run_is_steady(
     blocks.size
   }
 
-  if last + 1 < pairs.size {
-    prove pairing.is_step(pairs[last], pairs[last + 1])
-    prove starts_at(blocks[following], pairs[last + 1])
-  }
+  if last + 1 < pairs.size { prove starts_at(blocks[following], pairs[last + 1]) }
 
   prove starts_at(blocks[opening], pairs[first])
   prove blocks[following - 1].first.end == pairs[last].first + 1

@@ -194,7 +194,6 @@ proof fn joined_is_summary(
   } by {
     has_row(blocks, pairing.rows_of(pairs), pairing.columns_of(pairs), pairs[at].first)
     if blocks.find_where(block => is_inside(block.first, pairs[at].first)) is some(k) {
-      prove is_summary(blocks[k], pairs, distances, pairs.size)
       prove is_inside(blocks[k].second, pairs[at].second)
         and distances[at] <= blocks[k].max_distance
       prove is_inside(stretch.second, pairs[at].second) == (start <= k < end)
