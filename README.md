@@ -87,6 +87,37 @@ moved with it. Small, brief features go first. In an average, such a moment is b
 lower and wider, or as several. At a price that's some 10^16 times your distances, rounding loses those
 from the cost altogether.
 
+## Bridging brief gaps
+One event often comes back in pieces, with a few alike samples between them. A *gap* is an `alike`
+stretch whose two neighbors have the same verdict. If it has no more than `max_gap` samples in each
+series, it and its neighbors become one stretch, with their verdict. So do several such gaps in a row.
+
+```stet
+import signals/timewarp { absolute_difference }
+
+fn main() {
+  usual: List<F64> = [0, 10, 20, 30, 40, 50, 60, 70, 80, 90]
+  today: List<F64> = [0, 10, 23, 30, 40, 54, 60, 70, 80, 90]
+
+  alignment = timewarp.align(usual, today, absolute_difference)
+  Console.print("{alignment.stretches(tolerance: 1.0).size} stretches with no gap bridged")
+  for stretch in alignment.stretches(tolerance: 1.0, max_gap: 2) {
+    Console.print("{stretch.first.start}..{stretch.first.end} {stretch.verdict}")
+  }
+}
+```
+```text
+5 stretches with no gap bridged
+0..2 alike
+2..6 different
+6..10 alike
+```
+A joined stretch's `speed()` and `max_distance` are those of all that it covers, gaps included.
+
+**A gap stays if bridging it would make the verdict untrue.** A stretch that's called `faster` or
+`slower` always meets both of `PaceChange`'s thresholds, so two short pauses that are far apart stay
+two stretches at any `max_gap`. A brief gap between `different` stretches is always bridged.
+
 ## Calls
 Samples can be of any type. The distance is your own function of two samples, and returns 0 or more.
 An infinite distance keeps those two from being paired. Positions count from 0.
@@ -95,7 +126,7 @@ An infinite distance keeps those two from being paired. Positions count from 0.
 |-|-|
 | `align(first, second, distance, limits, price)` | Returns the `Alignment` that has the lowest `cost`, with its `pairs`, their `distances`, the `total` of those and its number of `lingering_steps()`. It fails with `:no_pairing` if none fits the limits, `:bad_distance` for one that's negative or NaN, `:infinite_total` if no pairing that fits has a finite cost, or `:too_long` for 2^31 samples or more. |
 | `alignment.carry_to_second(markers)`, `carry_to_first(markers)` | Carries positions to the other series. A sample with several partners goes to the middle one. It fails for a position outside the series. |
-| `alignment.stretches(tolerance, change)` | Divides both series into stretches where the second is `alike`, `faster`, `slower` or `different`. Each has its span in both series, its `speed()` and its `max_distance`. |
+| `alignment.stretches(tolerance, change, max_gap)` | Divides both series into stretches where the second is `alike`, `faster`, `slower` or `different`. Each has its span in both series, its `speed()` and its `max_distance`. |
 | `alignment.suggested_price()` | Returns 40 times the median of the distances that are above 0, taking the lower of two middle ones. It's 0 if there are none, and the largest finite number if the product is too large. Ask it of two good recordings that were aligned with no price. |
 | `average(series, distance, mean, limits, effort, price)` | Returns a typical series of about the median length. For each of its samples, each series gives one value, which is the `mean` of its own samples that were paired with that one, and the sample is the `mean` of those values. It moves one of the series to the median timing and refines it, so a better average may exist. It pays the price in every pairing, and compares guesses by their cost. It passes over a guess whose cost is infinite, and fails if that leaves none. |
 
@@ -106,6 +137,7 @@ An infinite distance keeps those two from being paired. Positions count from 0.
 | `price` | 0 | What each step that lingers adds to the cost. It's finite, and 0 or more. It's no part of `distances`, `total`, `max_distance` or the tolerance, and doesn't change which pairings fit the limits. |
 | `tolerance` | | Paired samples that are further apart than this are `different`, whatever the pace. |
 | `PaceChange.min_ratio`, `min_shift` | 1.25, 5 | A stretch is faster or slower only if one series takes this many times as long, and this many samples more. No part of an `alike` stretch meets both. |
+| `max_gap` | 0 | The most samples that a gap may have in each series, and still be bridged. It's 0 or more. It doesn't change the pairing or the markers. |
 | `Effort.max_starts`, `max_rounds` | 8, 20 | How many series `average` tries as its first guess, and how often it refines the best. With fewer than 3 starts, a moment that your limits keep the start from reaching may miss its median position. |
 
 ## Rules and limits
@@ -142,7 +174,7 @@ each start and each round, and usually once more for the timing. Under limits it
 no `max_stretch` and about twice the `max_drift`, which takes twice the memory.
 
 ## What's proved
-All of this holds at any price.
+All of this holds at any price, and with any `max_gap`.
 
 **The pairing**
 - It covers every sample of both series, never goes backward, and obeys the limits.
@@ -175,6 +207,13 @@ All of this holds at any price.
 Those last two are about `min_ratio` once it's been rounded to a multiple of 2^-32. For ratios from
 1.000001 to a million, that's proved to change it by at most a billionth.
 
+**Gaps**
+- A sample that's `faster`, `slower` or `different` with a `max_gap` of 0 has that verdict with any.
+- Each stretch is made of whole stretches from a `max_gap` of 0. Those all have its verdict, apart from
+  gaps that have no more than `max_gap` samples in each series.
+- Such a gap only stays between two changes of pace, and only if they'd miss a threshold once they were
+  joined. The same goes for several in a row that stay, taken all at once.
+
 **The average**
 - Each of its samples is the `mean` of exactly one value from each series, and that value is the `mean`
   of exactly the sample's partners in that series. The pairing covers every sample of the series and
@@ -187,7 +226,7 @@ Those last two are about `min_ratio` once it's been rounded to a multiple of 2^-
 `stretches` and `average` never panic, and always finish, as long as your `distance` and `mean` do the
 same and memory doesn't run out. The built code still tests some indexes and sums, but those tests are
 proved never to fail. Two mistakes by a caller are checked at run time, and do panic: an option that's
-outside its range, such as a negative price, and an empty list for `arithmetic_mean`.
+outside its range, such as a negative price or gap, and an empty list for `arithmetic_mean`.
 
 The proofs of `align` and `average` are checked for samples that are Ints, with any distance and mean,
 and for the F64 functions that come with the package. They rely on what Stet's own library claims of
@@ -203,6 +242,8 @@ In your own project, `stet prove deps` checks them again. But a `must not panic`
   cycles of a press.
 - That no change of pace hides in a stretch with the opposite verdict, across several stretches, or in
   a run that parts a sample from some of its partners. The tests try every run of pairs.
+- Which gaps are bridged, where several in a row can't all be. The tests compare `stretches` with a slow
+  model.
 - Where a change of pace begins and ends, `speed()`, and that `stretches` is quick on long series.
 - That `average` succeeds on good data, that more effort doesn't lose an average to an infinite
   distance, and that a reason of `:bad_distance` or `:infinite_total` is true.
