@@ -185,8 +185,8 @@ All of this holds at any price, and with any `max_gap`.
 - `lingering_steps()` is the number of steps that linger.
 - A series only lingers where that, with its price, is strictly cheaper than reaching the same pair by
   moving on in both.
-- `align` says `:no_pairing` exactly when none fits (unless a series is too long), and its other
-  failures only happen for the reasons above.
+- `align` says `:no_pairing` exactly when none fits (unless a series is too long). Its other failures
+  only happen for the reasons in the table of calls.
 
 **The suggested price** is as the table of calls says, and is always a valid price.
 
@@ -196,31 +196,35 @@ All of this holds at any price, and with any `max_gap`.
   if it's outside its series.
 
 **Stretches**
-- They cover both series with no gap or overlap, keep each sample with all its partners, and differ in
-  verdict from their neighbors.
+- Every sample is in exactly one stretch, along with all its partners. Neighbors differ in verdict.
 - `max_distance` is the largest distance in the stretch, and the stretch is `different` exactly when
-  that's beyond the tolerance.
+  that's beyond the tolerance. Its other samples may be within it.
 - A `faster` or `slower` stretch meets both thresholds.
 - An `alike` stretch doesn't meet both, and nor does any run of pairs inside it that keeps each sample
   with all its partners.
 
-Those last two are about `min_ratio` once it's been rounded to a multiple of 2^-32. For ratios from
-1.000001 to a million, that's proved to change it by at most a billionth.
+`min_ratio` is first rounded to a multiple of 2^-32. For ratios from 1.000001 to a million, that
+changes it by at most a billionth.
 
 **Gaps**
 - A sample that's `faster`, `slower` or `different` with a `max_gap` of 0 has that verdict with any.
-- Each stretch is made of whole stretches from a `max_gap` of 0. Those all have its verdict, apart from
-  gaps that have no more than `max_gap` samples in each series.
-- Such a gap only stays between two changes of pace, and only if they'd miss a threshold once they were
-  joined. The same goes for several in a row that stay, taken all at once.
+- Only brief gaps are bridged, which are those with no more than `max_gap` samples in each series.
+  Bridging joins whole stretches, and changes nothing else.
+- A brief gap between `different` stretches is always bridged.
+- One between `faster` or `slower` stretches is bridged whenever the joined stretch would meet both
+  thresholds, and so are several in a row. But its neighbors count as they are once other gaps have
+  been bridged, so a gap that's bridged at one `max_gap` may stay at a larger one.
 
 **The average**
-- Each of its samples is the `mean` of exactly one value from each series, and that value is the `mean`
-  of exactly the sample's partners in that series. The pairing covers every sample of the series and
-  obeys the limits, though it isn't proved to be the cheapest. `mean` is never given an empty list.
-- It can be paired with every series within the limits, at a finite total and cost.
-- `:no_series`, `:no_common_length`, `:bad_sample` and a reason of `:too_long` are only reported when
-  they're true, and the reason is never `:no_pairing`.
+- Each series counts once toward each of its samples. That sample is the `mean` of one value from each
+  series, and the value is the `mean` of the sample's partners there.
+- Those partners come from a pairing that covers every sample of the series and obeys the limits. It
+  needn't be the one that `align` gives for the finished average.
+- `mean` is never given an empty list.
+- The average can be paired with every series within the limits, at a finite total and cost.
+- It only fails with `:no_series`, `:no_common_length` or `:bad_sample` when that's true. Its other
+  failure, `:cannot_align`, names a series and one of `align`'s reasons. That's never `:no_pairing`, and
+  is only `:too_long` if the series is.
 
 **No panics.** `align`, `lingering_steps`, `suggested_price`, `carry_to_second`, `carry_to_first`,
 `stretches` and `average` never panic, and always finish, as long as your `distance` and `mean` do the
@@ -228,11 +232,14 @@ same and memory doesn't run out. The built code still tests some indexes and sum
 proved never to fail. Two mistakes by a caller are checked at run time, and do panic: an option that's
 outside its range, such as a negative price or gap, and an empty list for `arithmetic_mean`.
 
-The proofs of `align` and `average` are checked for samples that are Ints, with any distance and mean,
-and for the F64 functions that come with the package. They rely on what Stet's own library claims of
-itself. pairing.stet and limits.stet define their terms, as do the `spec` functions beside each call.
-In your own project, `stet prove deps` checks them again. But a `must not panic` or a
-`claim never panics` of your own can't yet be proved across a call of `align` or `average`.
+**What the proofs cover.** Those of `align` and `average` are checked for samples that are Ints, with any
+distance and mean, and for F64s with the distances and the mean that come with the package. Other samples
+run the same code, but aren't checked. In your own project, `stet prove deps` repeats those proofs, and
+doesn't extend them to your types. A `must not panic` or a `claim never panics` of your own can't yet be
+proved across a call of `align` or `average`.
+
+The proofs rely on what Stet's own library claims of itself. pairing.stet and limits.stet define their
+terms, as do the `spec` functions beside each call.
 
 ## What's only tested
 - The rest of the rule on equally cheap pairings, such as which series lingers. The tests compare
@@ -241,10 +248,13 @@ In your own project, `stet prove deps` checks them again. But a `must not panic`
 - That a price keeps noise from being taken for pace, and out of the average. The tests draw noisy
   cycles of a press.
 - That no change of pace hides in a stretch with the opposite verdict, across several stretches, or in
-  a run that parts a sample from some of its partners. The tests try every run of pairs.
+  a run that parts a sample from some of its partners. The tests try every run of pairs outside the
+  `different` stretches. One can hide in those: a single real difference during a long pause makes the
+  whole pause `different`, and none of it `faster` or `slower`.
 - Which gaps are bridged, where several in a row can't all be. The tests compare `stretches` with a slow
   model.
-- Where a change of pace begins and ends, `speed()`, and that `stretches` is quick on long series.
+- Where a change of pace or a difference begins and ends, `speed()`, and that `stretches` is quick on
+  long series.
 - That `average` succeeds on good data, that more effort doesn't lose an average to an infinite
   distance, and that a reason of `:bad_distance` or `:infinite_total` is true.
 - That the average resembles the series: its length, its timing, its use of the price, and its choice
