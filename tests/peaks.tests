@@ -47,3 +47,56 @@ test "so do strokes of unlike heights, and none is added" {
 
   for at, sample in result { expect sample == 0.0 or (at % 20 - 10).abs() <= 5 }
 }
+
+data Peak { at: Size, height: F64 }
+
+// Is 0 but for its peaks, which are one sample wide.
+fn recording(length: Size, peaks: [Peak]) -> List<F64> {
+  var samples = List.filled(length, 0.0)
+  for peak in peaks { samples[peak.at] = peak.height }
+  samples
+}
+
+// Each peak at the median of its positions, with the mean of its heights.
+fn median_peaks(drawn: [List<Peak>]) -> List<Peak> {
+  List.filled_by(drawn[0].size, nth => {
+    positions = drawn.map(peaks => peaks[nth].at).sorted()
+    height = arithmetic_mean(drawn.map(peaks => peaks[nth].height))
+    Peak { at: positions[(positions.size - 1) / 2], height }
+  })
+}
+
+// Whether aligning two recordings pairs each peak with its own, and with nothing else.
+fn Options.pairs_peaks(self, length: Size, first: [Peak], second: [Peak]) -> Bool {
+  (one, other) = (recording(length, first), recording(length, second))
+  align(one, other, (a, b) => @distance(a, b), @limits, @price).pairs.all(pair => {
+    first.find_where(it => it.at == pair.first) == second.find_where(it => it.at == pair.second)
+  })
+}
+
+fn Options.expect_median_peaks(self, length: Size, drawn: [List<Peak>]) {
+  result = @typical(drawn.map(peaks => recording(length, peaks)))
+  expect_near(result, recording(length, median_peaks(drawn)))
+}
+
+test "peaks in the same places stay there, whenever aligning pairs each with its own" {
+  options = Options {
+    difference: each(Difference.all),
+    limits: each(
+      Limits { max_stretch: 2 },
+      Limits { max_drift: 3 },
+      Limits { max_stretch: 3, max_drift: 5 },
+    ),
+  }
+
+  var rng = random.new(1), tried = 0
+  while tried < 300 {
+    drawn = List.filled_by(2 + rng.below(3), _ => {
+      List.filled_by(4, nth => Peak { at: 4 + 4 * nth, height: 2.0 + 8.0 * rng.float() })
+    })
+
+    if not drawn.all(one => drawn.all(other => options.pairs_peaks(20, one, other))) { continue }
+    options.expect_median_peaks(20, drawn)
+    tried += 1
+  }
+}
