@@ -24,9 +24,11 @@
     list, unless my limits or my distance rule out theirs.
 11. The price is never part of the distance between two samples, and never changes whether a pairing
     fits my limits.
-12. With a price of 0, every answer is what it was before there was a price.
-13. With a gap of 0, every answer is what it was before gaps could be bridged.
+12. With a price of 0, every answer but the average is what it was before there was a price.
+13. With a gap of 0, every answer but the average is what it was before gaps could be bridged.
 14. A sample that's faster, slower or different with a gap of 0 has that same verdict at any gap.
+15. Where the series have their peaks in the same places, and aligning them within my limits pairs each
+    peak with its own, the average has those peaks there, and no others.
 
 ## Other rules
 - Two empty series have an empty pairing. An empty series and another have none.

@@ -3,7 +3,7 @@
 
 part of timewarp
 
-// Each start and each round costs one alignment for every series, and the timing one or two more.
+// Each start and each round costs one alignment for every series, and the timing up to four more.
 pub data Effort {
   // How many of the series to try as the first guess. Those nearest the typical length come first.
   max_starts: Positive = 8,
@@ -221,7 +221,13 @@ data Guess<T: Owned> {
 
   // The guess that follows it.
   refined: List<T>,
-} where timing.size == samples.size and refined.size == samples.size
+
+  // How far the partners of each sample are from their mean.
+  spreads: List<F64>,
+}
+  where timing.size == samples.size
+    and refined.size == samples.size
+    and spreads.size == samples.size
 
 // Refines the first of the guesses that isn't ruled out, or else the fallback. Returns none if
 // that's ruled out too.
@@ -318,7 +324,14 @@ fn assess<T: Owned + Copy>(
 
   refined = List.filled_by(samples.size, at => mean_of_means(at, partners, series, mean))
   timing = median_timing(partners)
-  Guess { samples, cost, timing, total_shift: total_shift(timing), refined }
+  Guess {
+    samples,
+    cost,
+    timing,
+    total_shift: total_shift(timing),
+    refined,
+    spreads: spreads(refined, partners, series, distance),
+  }
 }
 
 // The partners of each sample of the first series.
@@ -360,6 +373,32 @@ fn mean_of_means<T: Owned + Copy>(
     own = partners[index][at]
     mean(series[index][own.first..own.last + 1])
   }))
+}
+
+// For each sample of a refined guess, the sum of its distances from those that went into it.
+fn spreads<T: Owned + Copy>(
+  refined: [T],
+  partners: [List<Partners>],
+  series: [List<T>],
+  distance: pure fn(T, T) -> F64,
+) -> List<F64> {
+  proved require partners.size == series.size
+  proved require every index, own in partners {
+    own.size == refined.size and every it in own { it.first <= it.last < series[index].size }
+  }
+
+  claim result.size == refined.size
+
+  var sums = List.filled(refined.size, 0.0)
+  for index, own in partners {
+    for at, sample in refined {
+      for partner in series[index][own[at].first..own[at].last + 1] {
+        sums[at] += distance(sample, partner)
+      }
+    }
+  }
+
+  sums
 }
 
 // The claims above are written in terms of these definitions, which are never compiled.

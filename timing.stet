@@ -2,8 +2,9 @@
 
 part of timewarp
 
-// The guesses that a start gives once it's moved to the median timing, with the likeliest first.
-// There are none if it has that timing already. It was made from the series at index `source`.
+// The guesses that a start gives once it's refined and moved to the median timing, with the
+// likeliest first. There are none if it's known to have that timing already. It was made from the
+// series at index `source`.
 fn retimed_guesses<T: Owned + Copy>(
   start: Guess<T>,
   source: Size,
@@ -18,10 +19,8 @@ fn retimed_guesses<T: Owned + Copy>(
   proved require 1 <= start.samples.size < 1 << 31
   claim every guess in result { guess.size == start.samples.size }
 
-  var guesses = List<List<T>>()
-  if start.total_shift > 0 {
-    guesses.push(retimed(start.samples, start.timing, start.samples.size, mean))
-  }
+  near = retimed(start.refined, start.timing, start.samples.size, mean)
+  guesses: List<List<T>> = if start.total_shift > 0 { [near] } else { [] }
 
   // The limits may keep the start from reaching a moment in another series, though both are within
   // them of the median timing. Looking further would take too long beside only a start or two.
@@ -44,12 +43,53 @@ fn retimed_guesses<T: Owned + Copy>(
     return guesses
   }
 
-  timing = median_timing(partners)
-  if timing != start.timing {
-    guesses.insert(0, retimed(whole, timing, start.samples.size, mean))
+  refined = List.filled_by(whole.size, at => mean_of_means(at, partners, series, mean))
+  far = retimed(refined, median_timing(partners), start.samples.size, mean)
+  wider_spreads = resampled(spreads(refined, partners, series, distance), start.samples.size)
+  is_far_likelier = match judge_widening(start.spreads, wider_spreads) {
+    :helped => true
+    :misled => false
+    :unclear => total_from(far, series, distance, limits, price)
+      < total_from(near, series, distance, limits, price)
   }
 
-  guesses
+  if is_far_likelier { [far, near] } else { [near, far] }
+}
+
+// What came of pairing a start with the series beyond the caller's limits.
+type Widening = helped | misled | unclear
+
+// Pairing a moment with its own lowers the spread there, and raises it nowhere but for noise.
+// Pairing a peak with a neighbor that's more like it in height lowers the spread too, but leaves
+// another peak with no partner. So the largest gain is compared with the largest loss. The two
+// factors come from trials on recordings like those that tests/peaks.tests draws.
+fn judge_widening(spreads: [F64], wider_spreads: [F64]) -> Widening {
+  proved require spreads.size == wider_spreads.size
+
+  var gain = 0.0, loss = 0.0
+  for at, spread in spreads {
+    gain = max(gain, spread - wider_spreads[at])
+    loss = max(loss, wider_spreads[at] - spread)
+  }
+
+  if gain >= 50.0 * loss { :helped } else if gain < 3.0 * loss { :misled } else { :unclear }
+}
+
+// The totals of a guess's alignments with the series, added up. It's infinite if one of them fails.
+fn total_from<T: Owned + Copy>(
+  guess: [T],
+  series: [List<T>],
+  distance: pure fn(T, T) -> F64,
+  limits: Limits,
+  price: Price,
+) -> F64 {
+  var total = 0.0
+  for other in series {
+    alignment = align(guess, other, distance, limits, price) catch _ { return F64.infinity() }
+    total += alignment.total
+  }
+
+  total
 }
 
 // Limits that leave room to pair two series that are each within these of a third, with a sample

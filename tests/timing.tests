@@ -129,6 +129,14 @@ test "a bad distance beyond the limit on drift doesn't make it fail" {
 }
 
 test "if the limits make the average longer, its timing stretches evenly" (seed: u32) {
+  expect_even_stretch(seed)
+}
+
+test "it does so even where another timing would be nearer to the long recording" {
+  expect_even_stretch(237)
+}
+
+fn expect_even_stretch(seed: u32) {
   var rng = random.new(seed)
   var cycles = List.filled_by(7, _ => draw_cycle(4, 6, edit rng))
   median = median_cycle(cycles)
