@@ -3,6 +3,7 @@ import random
 import timewarp {
   Limits, Price, absolute_difference, align, arithmetic_mean, average, squared_difference,
 }
+import ./average as averaging { expect_typical }
 
 type Difference = absolute | squared
 
@@ -98,5 +99,37 @@ test "peaks in the same places stay there, whenever aligning pairs each with its
     if not drawn.all(one => drawn.all(other => options.pairs_peaks(20, one, other))) { continue }
     options.expect_median_peaks(20, drawn)
     tried += 1
+  }
+}
+
+test "with a price, a peak that's worth reaching comes out whole, at its median position" {
+  expect_typical(
+    [[0, 9, 0, 0, 0, 0, 0], [0, 0, 9, 0], [0, 0, 0, 0, 9, 0, 0, 0]],
+    [0, 0, 9, 0, 0, 0, 0],
+    price: 30.0,
+  )
+}
+
+test "it needn't be worth reaching from the other recordings, but from the median it must" {
+  series = [1, 1, 3, 5, 5].map(at => recording(7, [Peak { at, height: 9 }]))
+  expect_typical(series, [0, 0, 0, 9, 0, 0, 0], price: 30.0)
+  expect_typical(series, [0, 3.6, 0, 1.8, 0, 3.6, 0], price: 100.0)
+}
+
+// 200 noisy samples, with a pulse of three.
+fn pulse(start: Size, height: F64, edit rng: random.Rng) -> List<F64> {
+  List.filled_by(200, at => {
+    0.2 * (rng.float() - 0.5) + if start <= at < start + 3 { height } else { 0.0 }
+  })
+}
+
+test "a noisy pulse that's worth reaching comes out whole" (seed: u32) {
+  set_time_limit(120s)
+  var rng = random.new(seed)
+  var series = [75, 75, 100, 125, 125].map(start => pulse(start, 10.0, edit rng))
+  rng.shuffle(edit series)
+  options = Options { difference: :absolute, limits: Limits { max_stretch: 3 }, price: 1.0 }
+  for at, sample in options.typical(series) {
+    expect if 100 <= at < 103 { sample > 9.0 } else { sample < 1.0 }
   }
 }
