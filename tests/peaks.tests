@@ -133,3 +133,36 @@ test "a noisy pulse that's worth reaching comes out whole" (seed: u32) {
     expect if 100 <= at < 103 { sample > 9.0 } else { sample < 1.0 }
   }
 }
+
+test "peaks come out whole at their median positions, whenever they're worth reaching" {
+  set_time_limit(120s)
+  difference = each(Difference.all)
+  limits = each(Limits {}, Limits { max_stretch: 3 }, Limits { max_drift: 5 })
+  var rng = random.new(1), tried = 0
+  while tried < 150 {
+    count = 1 + rng.below(3)
+    length = 20 * count + 10
+    drawn = List.filled_by(2 + rng.below(10), _ => List.filled_by(count, nth => {
+      Peak { at: 20 * nth + 10 + rng.below(11), height: 7.0 + 3.0 * rng.float() }
+    }))
+
+    // At the highest of these prices, a peak is worth reaching from about three samples away.
+    price = rng.float() * Options { difference }.distance(9.0, 0.0) / 3.0
+    options = Options { difference, limits, price }
+    wanted = median_peaks(drawn)
+    if not drawn.all(peaks => options.pairs_peaks(length, wanted, peaks)) { continue }
+    options.expect_median_peaks(length, drawn)
+    tried += 1
+  }
+}
+
+test "a peak that's worth reaching comes out whole beside one that isn't" {
+  (tall, low) = each((5, 15), (15, 5))
+  height = each(-3.0, -6.0, -7.0)
+  series = [-2, -2, 0, 2, 2].map(shift => {
+    recording(21, [Peak { at: tall + shift, height: 9 }, Peak { at: low - 2 * shift, height }])
+  })
+
+  result = Options { price: 30.0 }.typical(series)
+  expect_near(result[tall - 3..tall + 4], [0, 0, 0, 9, 0, 0, 0])
+}
