@@ -29,6 +29,9 @@
 14. A sample that's faster, slower or different with a gap of 0 has that same verdict at any gap.
 15. Where the series have their peaks in the same places, and aligning them within my limits pairs each
     peak with its own, the average has those peaks there, and no others.
+16. A moment that's worth reaching comes out whole, at its median position in the average, unless my
+    distance rules that out. It's worth reaching if a series with the median timing, aligned with each
+    series at my price and within my limits, has it paired with that series' own.
 
 ## Other rules
 - Two empty series have an empty pairing. An empty series and another have none.

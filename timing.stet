@@ -22,10 +22,10 @@ fn retimed_guesses<T: Owned + Copy>(
   near = retimed(start.refined, start.timing, start.samples.size, mean)
   guesses: List<List<T>> = if start.total_shift > 0 { [near] } else { [] }
 
-  // The limits may keep the start from reaching a moment in another series, though both are within
-  // them of the median timing. Looking further would take too long beside only a start or two.
+  // The limits or the price may keep the start from reaching a moment in another series, though
+  // the median timing reaches both. Looking further would take too long beside only a start or two.
   // With no drift at all, every pairing is even, and there's nothing to find.
-  may_bind = limits != Limits {} and limits.max_drift != 0 and start.cost > 0.0
+  may_bind = (limits != Limits {} or price > 0.0) and limits.max_drift != 0 and start.cost > 0.0
   if not may_bind or effort.max_starts < 3 { return guesses }
 
   // The start may have left out a brief peak of its source, so that's used, unless it's very long.
@@ -37,7 +37,10 @@ fn retimed_guesses<T: Owned + Copy>(
     }
 
     wider = widened(limits, max(start.samples.size, other.size), whole.size)
-    align(whole, other, distance, wider, price).partners()
+
+    // The start may be twice as far from a moment as the median is, which calls for half the price.
+    // That's halved again, since a start with a low peak gains less by reaching another.
+    align(whole, other, distance, wider, price / 4.0).partners()
   }) catch _ {
     // A bad distance beyond the caller's limits is no reason to fail.
     return guesses
@@ -46,24 +49,22 @@ fn retimed_guesses<T: Owned + Copy>(
   refined = List.filled_by(whole.size, at => mean_of_means(at, partners, series, mean))
   far = retimed(refined, median_timing(partners), start.samples.size, mean)
   wider_spreads = resampled(spreads(refined, partners, series, distance), start.samples.size)
-  is_far_likelier = match judge_widening(start.spreads, wider_spreads) {
-    :helped => true
-    :misled => false
-    :unclear => total_from(far, series, distance, limits, price)
+
+  // The wider pairings may have taken a peak for its neighbor. If so, their guess seldom fits the
+  // series better. But nor need a right one, since a blurred guess is nearer to what's out of
+  // reach.
+  is_far_likelier = only_gains(start.spreads, wider_spreads)
+    or total_from(far, series, distance, limits, price)
       < total_from(near, series, distance, limits, price)
-  }
 
   if is_far_likelier { [far, near] } else { [near, far] }
 }
 
-// What came of pairing a start with the series beyond the caller's limits.
-type Widening = helped | misled | unclear
-
-// Pairing a moment with its own lowers the spread there, and raises it nowhere but for noise.
-// Pairing a peak with a neighbor that's more like it in height lowers the spread too, but leaves
-// another peak with no partner. So the largest gain is compared with the largest loss. The two
-// factors come from trials on recordings like those that tests/peaks.tests draws.
-fn judge_widening(spreads: [F64], wider_spreads: [F64]) -> Widening {
+// Whether the wider pairings lose next to nothing, beside their largest gain. Pairing a moment with
+// its own lowers the spread there, and only noise raises it elsewhere. Pairing a peak with a
+// neighbor that's more like it in height leaves another peak with no partner, which raises it by
+// more.
+fn only_gains(spreads: [F64], wider_spreads: [F64]) -> Bool {
   proved require spreads.size == wider_spreads.size
 
   var gain = 0.0, loss = 0.0
@@ -72,7 +73,7 @@ fn judge_widening(spreads: [F64], wider_spreads: [F64]) -> Widening {
     loss = max(loss, wider_spreads[at] - spread)
   }
 
-  if gain >= 50.0 * loss { :helped } else if gain < 3.0 * loss { :misled } else { :unclear }
+  loss <= 0.02 * gain
 }
 
 // The totals of a guess's alignments with the series, added up. It's infinite if one of them fails.

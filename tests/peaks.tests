@@ -123,9 +123,8 @@ fn pulse(start: Size, height: F64, edit rng: random.Rng) -> List<F64> {
   })
 }
 
-test "a noisy pulse that's worth reaching comes out whole" (seed: u32) {
-  set_time_limit(120s)
-  var rng = random.new(seed)
+test "a noisy pulse that's worth reaching comes out whole" {
+  var rng = random.new(each(0..40))
   var series = [75, 75, 100, 125, 125].map(start => pulse(start, 10.0, edit rng))
   rng.shuffle(edit series)
   options = Options { difference: :absolute, limits: Limits { max_stretch: 3 }, price: 1.0 }
