@@ -123,8 +123,15 @@ pub fn average<T: Owned + Copy>(
   for tried, (index, start) in starts {
     invariant not obstacles.is_empty() or tried == 0 and not starts.is_empty()
 
+    // A moment that's elsewhere in some series, and is worth reaching, makes some start linger. If
+    // none does, looking further could only take one peak for another.
+    guesses: List<List<T>> = if starts.all(((_, it)) => it.is_in_step) {
+      []
+    } else {
+      retimed_guesses(start, index, series, distance, mean, limits, effort, price)
+    }
+
     // The first round is always kept, or the answer could be just one of the series.
-    guesses = retimed_guesses(start, index, series, distance, mean, limits, effort, price)
     var best = first_round(
       guesses,
       fallbacks[tried],
@@ -219,6 +226,9 @@ data Guess<T: Owned> {
   timing: List<Partners>,
   total_shift: i128,
 
+  // Whether it was paired with every series sample by sample.
+  is_in_step: Bool,
+
   // The guess that follows it.
   refined: List<T>,
 
@@ -305,7 +315,7 @@ fn assess<T: Owned + Copy>(
       and reason != :too_long
   }
 
-  var partners = List<List<Partners>>(), cost = 0.0
+  var partners = List<List<Partners>>(), cost = 0.0, is_in_step = true
   for index, other in series {
     invariant partners.size == index
     invariant every done, own in partners {
@@ -319,6 +329,7 @@ fn assess<T: Owned + Copy>(
     }
 
     cost += alignment.cost
+    if alignment.lingering_steps() > 0 { is_in_step = false }
     partners.push(alignment.partners())
   }
 
@@ -329,6 +340,7 @@ fn assess<T: Owned + Copy>(
     cost,
     timing,
     total_shift: total_shift(timing),
+    is_in_step,
     refined,
     spreads: spreads(refined, partners, series, distance),
   }

@@ -165,3 +165,15 @@ test "a peak that's worth reaching comes out whole beside one that isn't" {
   result = Options { price: 30.0 }.typical(series)
   expect_near(result[tall - 3..tall + 4], [0, 0, 0, 9, 0, 0, 0])
 }
+
+// At a lower price, each peak of the second would be paired with the one before it in the first.
+test "peaks in the same places stay there if it's the price that pairs each with its own" {
+  drawn: List<List<Peak>> = [
+    [Peak { at: 6, height: 9 }, Peak { at: 11, height: 9 }, Peak { at: 16, height: 4 }],
+    [Peak { at: 6, height: 4 }, Peak { at: 11, height: 9 }, Peak { at: 16, height: 10 }],
+  ]
+
+  options = Options { price: 4.0 }
+  expect options.pairs_peaks(22, drawn[0], drawn[1])
+  options.expect_median_peaks(22, drawn)
+}
