@@ -177,3 +177,26 @@ test "peaks in the same places stay there if it's the price that pairs each with
   expect options.pairs_peaks(22, drawn[0], drawn[1])
   options.expect_median_peaks(22, drawn)
 }
+
+// 100 recordings have the common peaks. All but the first eight have one more, from 19 to 41.
+fn expect_late_peak(common: [Peak], height: F64) {
+  var series = List.filled(8, recording(60, common))
+    + List.filled_by(92, index => recording(60, common + [Peak { at: 19 + index % 23, height }]))
+  var rng = random.new(1)
+  match each("as made", "reversed", "shuffled") {
+    "reversed" => series.reverse()
+    "shuffled" => rng.shuffle(edit series)
+    else => {}
+  }
+
+  result = Options { difference: each(Difference.all) }.typical(series)
+  at = result.find_max_by(sample => sample) else panic("it's empty")
+  expect 29 <= at <= 31
+  expect_near(result, recording(60, common + [Peak { at, height: 0.92 * height }]))
+}
+
+test "a peak isn't lost because the first eight recordings are idle" { expect_late_peak([], 9.0) }
+
+test "nor because they only have another peak" {
+  expect_late_peak([Peak { at: 5, height: 9 }], 4.0)
+}
