@@ -200,3 +200,38 @@ test "a peak isn't lost because the first eight recordings are idle" { expect_la
 test "nor because they only have another peak" {
   expect_late_peak([Peak { at: 5, height: 9 }], 4.0)
 }
+
+// Every recording has a dip, whose depth matters more to its cost than the peak does.
+fn with_dip(length: Size, peaks: [Peak], edit rng: random.Rng) -> List<F64> {
+  recording(length, peaks + [Peak { at: 2, height: -20.0 - 10.0 * rng.float() }])
+}
+
+test "a peak that most recordings have is kept, wherever the rest are and whatever their length" {
+  set_time_limit(120s)
+  difference = each(Difference.all)
+  options = each(
+    Options { difference },
+    Options { difference, limits: Limits { max_drift: 8 } },
+    Options { difference, limits: Limits { max_stretch: 3 }, price: 0.2 },
+  )
+
+  var rng = random.new(1)
+  for _ in 0..15 {
+    lacking = 8 + rng.below(8)
+    having = lacking + 1 + rng.below(30)
+    spare = rng.below(2)
+    var series = List.filled_by(having, _ => {
+      length = 24 - spare + 2 * rng.below(spare + 1)
+      with_dip(length, [Peak { at: 10 + rng.below(7), height: 5 }], edit rng)
+    })
+
+    // The rest come first, or at every second or third place from there.
+    step = 1 + rng.below(3)
+    for nth in 0..lacking {
+      series.insert(min(nth * step, series.size), with_dip(24, [], edit rng))
+    }
+
+    peak = options.typical(series).filter(sample => sample > 0.0)
+    expect_near(peak, [5.0 * F64(having) / F64(series.size)])
+  }
+}
