@@ -32,6 +32,7 @@
 16. A moment that's worth reaching comes out whole, at its median position in the average, unless my
     distance rules that out. It's worth reaching if a series with the median timing, aligned with each
     series at my price and within my limits, has it paired with that series' own.
+17. A peak that most of the series have isn't lost because of where the rest are in my list.
 
 ## Other rules
 - Two empty series have an empty pairing. An empty series and another have none.
@@ -55,11 +56,14 @@
 - `min_ratio` is rounded down to a multiple of 2^-32, so 55 samples against 50 reach a ratio of 1.1.
 - Of two middle lengths, the average has the shorter. Where the limits change its length, each moment
   goes to the sample nearest its stretched position.
-- `average` takes the start that has the lowest cost. A tie goes to the one nearest the median timing,
-  and then to the one that it tried first. If the median timing is ruled out, it takes the start
-  that's nearest to that timing and isn't.
-- A round after the first is only kept if it lowers the cost, and takes the average no further from
-  the median timing.
+- `average` tries starts in order of how near they are to the typical length. If it can't try them all,
+  then once it has one, each next one is the series whose lowest total with a start is the median.
+- It takes the start that has the least spread, which is the sum of the distances from each sample that
+  went into a mean to that mean. A tie goes to the one nearest the median timing, and then to the one
+  that it tried first. If the median timing is ruled out, it takes the start that's nearest to that
+  timing and isn't.
+- A round after the first is only kept if it lowers the cost, doesn't raise the spread, and takes the
+  average no further from the median timing.
 - `average` fails, and leaves nothing out, if it's given no series, a bad sample, a series that's
   too long or lengths that no one series could be paired with, or if it meets a bad distance.
 - `average` passes over a guess that some series can only be aligned with at an infinite cost. If no

@@ -5,7 +5,7 @@ part of timewarp
 
 // Each start and each round costs one alignment for every series, and the timing up to four more.
 pub data Effort {
-  // How many of the series to try as the first guess. Those nearest the typical length come first.
+  // How many of the series to try as the first guess. One nearest the typical length comes first.
   max_starts: Positive = 8,
 
   // How often to refine the best guess. It stops sooner if a round doesn't help.
@@ -99,11 +99,13 @@ pub fn average<T: Owned + Copy>(
     }
   }
 
-  var indexes = List.filled_by(series.size, index => index)
-  indexes.sort_by(index => (series[index].size - length).abs())
+  var untried = List.filled_by(series.size, index => index)
+  untried.sort_by(index => (series[index].size - length).abs())
 
+  // The lowest total that each series has had with a start.
+  var lowest_totals = List.filled(series.size, F64.infinity())
   var starts = List<(Size, Guess<T>)>(), obstacles = List<Size>()
-  for tried, index in indexes.first_items(effort.max_starts) {
+  for tried in 0..min(effort.max_starts, series.size) {
     invariant starts.size + obstacles.size >= tried
     invariant every (source, start) in starts {
       source < series.size
@@ -111,14 +113,22 @@ pub fn average<T: Owned + Copy>(
         and is_average(start.refined, series, mean, limits)
     }
 
+    // If they can't all be tried, the next is the one at the median total. Where most have a peak
+    // that the starts so far lack, it's likely to have it too, and it's seldom an odd series.
+    must_choose = series.size > effort.max_starts and not starts.is_empty()
+    if must_choose { untried.sort_by(index => lowest_totals[index]) }
+    index = untried.remove(if must_choose { untried.size / 2 } else { 0 })
+
     guess = resampled(series[index], length)
     start = assess(guess, series, distance, mean, limits, price, edit obstacles) else continue
+    for other, edit lowest in lowest_totals { lowest = min(lowest, start.totals[other]) }
     starts.push((index, start))
   }
 
-  // The start that costs least is moved to the median timing. If that's ruled out, the one
+  // The start with the least spread is moved to the median timing. Its cost would be a poor guide,
+  // since a start that lacks a peak pays nothing to reach it. If that's ruled out, the one
   // that's nearest in timing is taken as it is. If that is too, the next of each is tried.
-  starts.sort_by(((_, start)) => (start.cost, start.total_shift))
+  starts.sort_by(((_, start)) => (start.spreads.sum(), start.total_shift))
   fallbacks = starts.map(((_, start)) => start).sorted_by(start => start.total_shift)
   for tried, (index, start) in starts {
     invariant not obstacles.is_empty() or tried == 0 and not starts.is_empty()
@@ -145,6 +155,9 @@ pub fn average<T: Owned + Copy>(
     for _ in 1..effort.max_rounds {
       next = assess(best.refined, series, distance, mean, limits, price, edit obstacles) else break
       if next.cost >= best.cost { break }
+
+      // Blurring a peak saves the price of reaching it, so the rounds could wear it away.
+      if next.spreads.sum() > best.spreads.sum() { break }
 
       // A series that the limits keep out of step would pull the timing further with each round.
       if next.timing_error(distance, mean) > best.timing_error(distance, mean) { break }
@@ -223,6 +236,9 @@ data Partners { first: Position, last: Position }
 data Guess<T: Owned> {
   samples: List<T>,
   cost: F64,
+
+  // The total of its alignment with each series.
+  totals: List<F64>,
   timing: List<Partners>,
   total_shift: i128,
 
@@ -315,7 +331,7 @@ fn assess<T: Owned + Copy>(
       and reason != :too_long
   }
 
-  var partners = List<List<Partners>>(), cost = 0.0, is_in_step = true
+  var partners = List<List<Partners>>(), totals = List<F64>(), cost = 0.0, is_in_step = true
   for index, other in series {
     invariant partners.size == index
     invariant every done, own in partners {
@@ -329,6 +345,7 @@ fn assess<T: Owned + Copy>(
     }
 
     cost += alignment.cost
+    totals.push(alignment.total)
     if alignment.lingering_steps() > 0 { is_in_step = false }
     partners.push(alignment.partners())
   }
@@ -338,6 +355,7 @@ fn assess<T: Owned + Copy>(
   Guess {
     samples,
     cost,
+    totals,
     timing,
     total_shift: total_shift(timing),
     is_in_step,

@@ -190,7 +190,7 @@ fn expect_late_peak(common: [Peak], height: F64) {
   }
 
   result = Options { difference: each(Difference.all) }.typical(series)
-  at = result.find_max_by(sample => sample) else panic("it's empty")
+  at = result.find_last_where(sample => sample > 0.0) else panic("there's no peak")
   expect 29 <= at <= 31
   expect_near(result, recording(60, common + [Peak { at, height: 0.92 * height }]))
 }
