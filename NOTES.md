@@ -13,7 +13,8 @@
 3. No other pairing within my limits has a lower cost, whatever the price. The cost is the sum of the
    distances, plus the price for each step that lingers.
 4. I'm told that no pairing fits exactly when none does.
-5. My markers keep their order, and each lands on a sample that it was paired with.
+5. My markers keep their order, and each lands on a sample that it was paired with, whichever partner
+   I choose.
 6. Every sample is in exactly one stretch. No real difference is hidden, and a stretch that's called
    different, faster or slower really is. No part of an `alike` stretch is a change of pace.
 7. Every sample of every series counts toward the average, which can be paired with each of them

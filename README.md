@@ -87,6 +87,28 @@ moved with it. Small, brief features go first. In an average, such a moment is b
 lower and wider, or as several. At a price that's some 10^16 times your distances, rounding loses those
 from the cost altogether.
 
+## Markers at the edge of a hold
+Where the other series lingers, a marker has several partners, and only you know which one it means.
+Choose `:first` for markers of where something starts, and `:last` for markers of its last sample. The
+default, `:middle`, suits a peak. If you have markers of several kinds, carry each kind in its own call.
+
+```stet
+import signals/timewarp { absolute_difference }
+
+fn main() {
+  usual: List<F64> = [0, 5, 9]
+  today: List<F64> = [0, 5, 5, 5, 5, 9]
+
+  alignment = timewarp.align(usual, today, absolute_difference)
+  Console.print("the hold starts at {alignment.carry_to_second([1], :first)}")
+  Console.print("and ends at {alignment.carry_to_second([1], :last)}")
+}
+```
+```text
+the hold starts at [1]
+and ends at [4]
+```
+
 ## Bridging brief gaps
 One event often comes back in pieces, with a few alike samples between them. A *gap* is an `alike`
 stretch whose two neighbors have the same verdict. If it has no more than `max_gap` samples in each
@@ -125,7 +147,7 @@ An infinite distance keeps those two from being paired. Positions count from 0.
 | Call | What it does |
 |-|-|
 | `align(first, second, distance, limits, price)` | Returns the `Alignment` that has the lowest `cost`, with its `pairs`, their `distances`, the `total` of those and its number of `lingering_steps()`. It fails with `:no_pairing` if none fits the limits, `:bad_distance` for one that's negative or NaN, `:infinite_total` if no pairing that fits has a finite cost, or `:too_long` for 2^31 samples or more. |
-| `alignment.carry_to_second(markers)`, `carry_to_first(markers)` | Carries positions to the other series. A sample with several partners goes to the middle one. It fails for a position outside the series. |
+| `alignment.carry_to_second(markers, partner)`, `carry_to_first(markers, partner)` | Carries positions to the other series. A sample with several partners goes to the one that you choose. It fails for a position outside the series. |
 | `alignment.stretches(tolerance, change, max_gap)` | Divides both series into stretches where the second is `alike`, `faster`, `slower` or `different`. Each has its span in both series, its `speed()` and its `max_distance`. |
 | `alignment.suggested_price()` | Returns 40 times the median of the distances that are above 0, taking the lower of two middle ones. It's 0 if there are none, and the largest finite number if the product is too large. Ask it of two good recordings that were aligned with no price. |
 | `average(series, distance, mean, limits, effort, price)` | Returns a typical series of about the median length. For each of its samples, each series gives one value, which is the `mean` of its own samples that were paired with that one, and the sample is the `mean` of those values. It moves one of the series to the median timing and refines it, so a better average may exist. It pays the price in every pairing, and compares guesses by their cost. It passes over a guess whose cost is infinite, and fails if that leaves none. |
@@ -135,6 +157,7 @@ An infinite distance keeps those two from being paired. Positions count from 0.
 | `Limits.max_stretch` | none | No sample is paired with more than this many. For noisy data, set a `price` too, or flat parts will warp to fit their noise. |
 | `Limits.max_drift` | none | How far the pairing may stray from an even stretch of one series over the other, in samples of the longer. Set it for long series. |
 | `price` | 0 | What each step that lingers adds to the cost. It's finite, and 0 or more. It's no part of `distances`, `total`, `max_distance` or the tolerance, and doesn't change which pairings fit the limits. |
+| `partner` | `:middle` | Whether the markers all go to their `:first`, `:middle` or `:last` partner. Its type is `Partner`. |
 | `tolerance` | | Paired samples that are further apart than this are `different`, whatever the pace. |
 | `PaceChange.min_ratio`, `min_shift` | 1.25, 5 | A stretch is faster or slower only if one series takes this many times as long, and this many samples more. No part of an `alike` stretch meets both. |
 | `max_gap` | 0 | The most samples that a gap may have in each series, and still be bridged. It's 0 or more. It doesn't change the pairing or the markers. |
@@ -190,10 +213,10 @@ All of this holds at any price, and with any `max_gap`.
 
 **The suggested price** is as the table of calls says, and is always a valid price.
 
-**Markers**
+**Markers**, whichever partner you choose
 - They never swap order, though two may land on one sample.
-- Each lands on the middle one of its partners, or the earlier of the middle two, and is refused only
-  if it's outside its series.
+- Each lands on the first, the middle or the last of its partners, as you chose. Of two middle ones it
+  takes the earlier. It's refused only if it's outside its series.
 
 **Stretches**
 - Every sample is in exactly one stretch, along with all its partners. Neighbors differ in verdict.

@@ -9,9 +9,14 @@ NoSuchSample is Shown {
   fn text(self) -> Text { "there's no sample at position {@marker}" }
 }
 
+// Which of a sample's partners a marker goes to. Of two middle ones, it takes the earlier.
+pub type Partner = first | middle | last
+
 // Carries positions in the first series to the second. They needn't be sorted, and the answers are
-// listed as the markers were. A sample that has several partners is carried to the middle one.
-pub fn Alignment.carry_to_second(self, markers: [Int]) -> List<Int> fails NoSuchSample {
+// listed as the markers were. A sample that has several partners is carried to the chosen one:
+// the first suits the start of a phase, the middle a peak, and the last an end.
+pub fn Alignment.carry_to_second(self, markers: [Int], partner: Partner = :middle) -> List<Int>
+    fails NoSuchSample {
   claim never panics
   claim terminates
   claim succeeds == markers.all(marker => @pairs.any(pair => pair.first == marker))
@@ -23,14 +28,15 @@ pub fn Alignment.carry_to_second(self, markers: [Int]) -> List<Int> fails NoSuch
   }
 
   claim if succeeds {
-    every at, marker in markers { is_middle(@pairs, true, marker, result[at]) }
+    every at, marker in markers { is_chosen(@pairs, true, marker, partner, result[at]) }
   }
 
-  markers.map(marker => @middle_partner(marker, is_in_first: true))
+  markers.map(marker => @carry(marker, partner, is_in_first: true))
 }
 
 // The same, from the second series to the first.
-pub fn Alignment.carry_to_first(self, markers: [Int]) -> List<Int> fails NoSuchSample {
+pub fn Alignment.carry_to_first(self, markers: [Int], partner: Partner = :middle) -> List<Int>
+    fails NoSuchSample {
   claim never panics
   claim terminates
   claim succeeds == markers.all(marker => @pairs.any(pair => pair.second == marker))
@@ -42,10 +48,10 @@ pub fn Alignment.carry_to_first(self, markers: [Int]) -> List<Int> fails NoSuchS
   }
 
   claim if succeeds {
-    every at, marker in markers { is_middle(@pairs, false, marker, result[at]) }
+    every at, marker in markers { is_chosen(@pairs, false, marker, partner, result[at]) }
   }
 
-  markers.map(marker => @middle_partner(marker, is_in_first: false))
+  markers.map(marker => @carry(marker, partner, is_in_first: false))
 }
 
 spec fn keeps_order(markers: [Int], carried: [Int]) -> Bool {
@@ -56,11 +62,23 @@ spec fn keeps_order(markers: [Int], carried: [Int]) -> Bool {
   }
 }
 
-// Halfway from the marker's first partner to its last, rounded down.
-spec fn is_middle(pairs: [Pair], is_in_first: Bool, marker: Int, carried: Int) -> Bool {
+// The marker's first partner, its last, or halfway between them, rounded down.
+spec fn is_chosen(
+  pairs: [Pair],
+  is_in_first: Bool,
+  marker: Int,
+  partner: Partner,
+  carried: Int,
+) -> Bool {
   every low: Int {
     every high: Int {
-      if has_partners(pairs, is_in_first, marker, low, high) { carried == (low + high) / 2 }
+      if has_partners(pairs, is_in_first, marker, low, high) {
+        match partner {
+          :first => carried == low
+          :middle => carried == (low + high) / 2
+          :last => carried == high
+        }
+      }
     }
   }
 }
@@ -83,14 +101,15 @@ fn position(pair: Pair, is_in_first: Bool) -> Int {
   if is_in_first { pair.first } else { pair.second }
 }
 
-// Finds the middle one of a sample's partners, or the earlier of the middle two.
-fn Alignment.middle_partner(self, marker: Int, is_in_first: Bool) -> Int fails NoSuchSample {
+// Finds the chosen one of a sample's partners.
+fn Alignment.carry(self, marker: Int, partner: Partner, is_in_first: Bool) -> Int
+    fails NoSuchSample {
   claim succeeds == @pairs.any(pair => sides(pair, is_in_first).0 == marker)
   claim if succeeds {
     @pairs.any(pair => sides(pair, is_in_first) == (marker, result))
   }
 
-  claim if succeeds { is_middle(@pairs, is_in_first, marker, result) }
+  claim if succeeds { is_chosen(@pairs, is_in_first, marker, partner, result) }
 
   start = @pairs.partition_point(pair => position(pair, is_in_first) < marker)
   end = @pairs.partition_point(pair => position(pair, is_in_first) <= marker)
@@ -105,5 +124,11 @@ fn Alignment.middle_partner(self, marker: Int, is_in_first: Bool) -> Int fails N
   spec earliest = sides(@pairs[start], is_in_first).1
   prove every at in start..end { sides(@pairs[at], is_in_first).1 == earliest + at - start }
 
-  position(@pairs[(start + end - 1) / 2], not is_in_first)
+  chosen = match partner {
+    :first => start
+    :middle => (start + end - 1) / 2
+    :last => end - 1
+  }
+
+  position(@pairs[chosen], not is_in_first)
 }

@@ -1,4 +1,4 @@
-import timewarp { Alignment, NoSuchSample, absolute_difference, align }
+import timewarp { Alignment, NoSuchSample, Partner, absolute_difference, align }
 
 fn example() -> Alignment {
   align([0.0, 5.0, 9.0, 9.0, 2.0], [0.0, 5.0, 5.0, 5.0, 9.0, 2.0], absolute_difference)
@@ -7,6 +7,31 @@ fn example() -> Alignment {
 test "a marker goes to the middle of its partners" {
   expect example().carry_to_second([0, 1, 2, 3, 4]) == [0, 2, 4, 4, 5]
   expect example().carry_to_first([0, 1, 2, 3, 4, 5]) == [0, 1, 1, 1, 2, 4]
+}
+
+// A ramp of 20 that holds its sample 10.
+fn held(count: Size) -> List<F64> {
+  List.filled_by(19 + count, at => F64(10 * (min(at, 10) + max(at - 9 - count, 0))))
+}
+
+test "a marker at the edge of a hold goes to the partner that I choose" {
+  price = each(0.0, 1.0)
+  forward = align(held(300), held(450), absolute_difference, price: price)
+  backward = align(held(450), held(300), absolute_difference, price: price)
+  markers: List<Int> = [9, 10, 309, 310]
+  (partner, start) = each((Partner.first, 10), (Partner.middle, 85), (Partner.last, 160))
+  expect forward.carry_to_second(markers, partner) == [9, start, 459, 460]
+  expect backward.carry_to_first(markers, partner) == [9, start, 459, 460]
+  expect forward.carry_to_second(markers) == [9, 85, 459, 460]
+  expect backward.carry_to_first(markers) == [9, 85, 459, 460]
+}
+
+test "the choice only matters to a sample that has several partners" {
+  alignment = align([0.0, 5.0, 9.0], [0.0, 5.0, 5.0, 5.0, 5.0, 9.0], absolute_difference)
+  (partner, five) = each((Partner.first, 1), (Partner.middle, 2), (Partner.last, 4))
+  expect alignment.carry_to_second([2, 1, 0], partner) == [5, five, 0]
+  expect alignment.carry_to_first([1, 4, 5], partner) == [1, 1, 2]
+  expect alignment.carry_to_second([3], partner) fails NoSuchSample { marker: 3 }
 }
 
 test "markers may be unsorted, repeated or absent" {
@@ -27,8 +52,9 @@ test "a marker outside its series is refused" {
 test "markers keep their order, and land on a partner" (first: List<u8>, second: List<u8>) {
   if first.is_empty() or second.is_empty() { return }
   alignment = align(first, second, (a, b) => absolute_difference(F64(a), F64(b)))
-  forward = alignment.carry_to_second(List.filled_by(first.size, i => i))
-  backward = alignment.carry_to_first(List.filled_by(second.size, j => j))
+  partner = each(Partner.all)
+  forward = alignment.carry_to_second(List.filled_by(first.size, i => i), partner)
+  backward = alignment.carry_to_first(List.filled_by(second.size, j => j), partner)
   expect forward.is_sorted() and backward.is_sorted()
   for i, j in forward {
     expect alignment.pairs.any(pair => pair.first == i and pair.second == j)
