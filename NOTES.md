@@ -1,11 +1,7 @@
 # Notes
 
 ## Open questions about the spec
-- **Should a gap be bridged if the joined stretch would no longer be faster or slower?** The ticket on
-  gaps bridges every brief one, but that can break rule 6, which it doesn't name. Two pauses of 5 samples
-  with 60 alike ones between them take 72 samples against 62, which is short of the default `min_ratio`.
-  If the gap runs a little fast, a stretch that's called slower could even have a speed above 1. So
-  rule 6 is kept, and such a gap stays. Gaps between `different` stretches are never affected.
+None.
 
 ## Rules that must always hold
 1. The pairing covers every sample of both series, and never goes backward.
@@ -49,8 +45,6 @@
 - Of two middle partners, a marker goes to the earlier.
 - Pace is counted in samples, so both series are taken to have the same sampling rate. A recording
   that's slower throughout is reported as slower.
-- A sample and all its partners are in the same stretch, so one real difference during a pause makes
-  the whole pause `different`.
 - A difference in value ends a change of pace, and the parts on each side are judged separately.
 - Where several brief gaps in a row can't all be bridged under rule 6, the earliest that can be goes
   first, and so on until none can. So a larger `max_gap` may bridge an earlier gap in place of a later.

@@ -168,8 +168,10 @@ An infinite distance keeps those two from being paired. Positions count from 0.
 - Markers "keep their order" by never swapping. Where one series lingers, two may land on one sample.
 - You say how far apart two samples may be, since only you know the distance's units. Pace has
   defaults that you can change.
-- A change of pace is reported whenever a run of pairs with no real difference meets both thresholds.
-  Some of that run is then called faster or slower, though maybe not all of it.
+- A change of pace is reported whenever a run of pairs outside the `different` stretches meets both
+  thresholds. Some of that run is then called faster or slower, though maybe not all of it. A sample
+  keeps all its partners in one stretch, so one glitch in a long jam makes the whole jam `different`,
+  and none of it slower.
 - Each moment of the average, such as a peak or the end of a phase, comes at the median of its
   positions in the series, counted in samples from their start. Of two middle positions, it takes the
   earlier. If the limits move the average's length away from the median, the timing stretches evenly
@@ -272,8 +274,7 @@ terms, as do the `spec` functions beside each call.
   cycles of a press.
 - That no change of pace hides in a stretch with the opposite verdict, across several stretches, or in
   a run that parts a sample from some of its partners. The tests try every run of pairs outside the
-  `different` stretches. One can hide in those: a single real difference during a long pause makes the
-  whole pause `different`, and none of it `faster` or `slower`.
+  `different` stretches.
 - Which gaps are bridged, where several in a row can't all be. The tests compare `stretches` with a slow
   model.
 - Where a change of pace or a difference begins and ends, `speed()`, and that `stretches` is quick on

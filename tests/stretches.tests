@@ -108,3 +108,14 @@ test "a difference in value interrupts a change of pace" {
   expect report(ramp(steady(13)), dragging)
     == "slower 0..6 0..12, different 6..7 12..14, slower 7..13 14..26"
 }
+
+test "one glitch in a long jam makes all of it different, and none of it slower" {
+  even = ramp(steady(20)).map(sample => 10.0 * sample)
+  var jammed = ramp(steady(10) + [101] + steady(9)).map(sample => 10.0 * sample)
+  jammed[60] += 2.0
+
+  stretches = align(even, jammed, absolute_difference).stretches(1.0)
+  expect stretches.map(it => "{it.verdict} {it.second.start}..{it.second.end}")
+    == ["alike 0..10", "different 10..111", "alike 111..120"]
+  expect (stretches[1].speed(), stretches[1].max_distance) == (1.0 / 101.0, 2.0)
+}
