@@ -3,7 +3,7 @@
 
 part of timewarp
 
-// Each start and each round costs one alignment for every series, and the timing up to four more.
+// Each start and each round costs one alignment for every series, and the timing up to three more.
 pub data Effort {
   // How many of the series to try as the first guess. One nearest the typical length comes first.
   max_starts: Positive = 8,
@@ -135,15 +135,15 @@ pub fn average<T: Owned + Copy>(
 
     // A moment that's elsewhere in some series, and is worth reaching, makes some start linger. If
     // none does, looking further could only take one peak for another.
-    guesses: List<List<T>> = if starts.all(((_, it)) => it.is_in_step) {
-      []
+    retiming = if starts.all(((_, it)) => it.is_in_step) {
+      Retiming<T> { guesses: [] }
     } else {
       retimed_guesses(start, index, series, distance, mean, limits, effort, price)
     }
 
     // The first round is always kept, or the answer could be just one of the series.
     var best = first_round(
-      guesses,
+      retiming,
       fallbacks[tried],
       series,
       distance,
@@ -255,10 +255,10 @@ data Guess<T: Owned> {
     and refined.size == samples.size
     and spreads.size == samples.size
 
-// Refines the first of the guesses that isn't ruled out, or else the fallback. Returns none if
+// Refines the likeliest of the guesses that isn't ruled out, or else the fallback. Returns none if
 // that's ruled out too.
 fn first_round<T: Owned + Copy>(
-  guesses: [List<T>],
+  retiming: Retiming<T>,
   fallback: Guess<T>,
   series: [List<T>],
   distance: pure fn(T, T) -> F64,
@@ -273,7 +273,7 @@ fn first_round<T: Owned + Copy>(
     other.size < 1 << 31 and can_pair(length, other.size, limits)
   }
 
-  proved require every guess in guesses { guess.size == length }
+  proved require every guess in retiming.guesses { guess.size == length }
   proved require is_average(fallback.refined, series, mean, limits)
   claim if succeeds and result is some(first) {
     first.samples.size == length
@@ -291,8 +291,14 @@ fn first_round<T: Owned + Copy>(
       and reason != :too_long
   }
 
-  for guess in guesses {
+  var assessed = List<Guess<T>>()
+  for guess in retiming.guesses {
     moved = assess(guess, series, distance, mean, limits, price, edit obstacles) else continue
+    assessed.push(moved)
+  }
+
+  if retiming.is_in_doubt { assessed.sort_by(moved => moved.totals.sum()) }
+  for moved in assessed {
     return assess(moved.refined, series, distance, mean, limits, price, edit obstacles)
       else continue
   }

@@ -2,9 +2,12 @@
 
 part of timewarp
 
-// The guesses that a start gives once it's refined and moved to the median timing, with the
-// likeliest first. There are none if it's known to have that timing already. It was made from the
-// series at index `source`.
+// Guesses at the median timing. The likeliest is first, unless that's in doubt, and then it's the
+// one whose alignments have the lowest total.
+data Retiming<T: Owned> { guesses: List<List<T>>, is_in_doubt: Bool = false }
+
+// The guesses that a start gives once it's refined and moved to the median timing. There are none
+// if it's known to have that timing already. It was made from the series at index `source`.
 fn retimed_guesses<T: Owned + Copy>(
   start: Guess<T>,
   source: Size,
@@ -14,19 +17,19 @@ fn retimed_guesses<T: Owned + Copy>(
   limits: Limits,
   effort: Effort,
   price: Price,
-) -> List<List<T>> {
+) -> Retiming<T> {
   proved require source < series.size and 1 <= series[source].size < 1 << 31
   proved require 1 <= start.samples.size < 1 << 31
-  claim every guess in result { guess.size == start.samples.size }
+  claim every guess in result.guesses { guess.size == start.samples.size }
 
   near = retimed(start.refined, start.timing, start.samples.size, mean)
-  guesses: List<List<T>> = if start.total_shift > 0 { [near] } else { [] }
+  within_limits = Retiming<T> { guesses: if start.total_shift > 0 { [near] } else { [] } }
 
   // The limits or the price may keep the start from reaching a moment in another series, though
   // the median timing reaches both. Looking further would take too long beside only a start or two.
   // With no drift at all, every pairing is even, and there's nothing to find.
   may_bind = (limits != Limits {} or price > 0.0) and limits.max_drift != 0 and start.cost > 0.0
-  if not may_bind or effort.max_starts < 3 { return guesses }
+  if not may_bind or effort.max_starts < 3 { return within_limits }
 
   // The start may have left out a brief peak of its source, so that's used, unless it's very long.
   whole = resampled(series[source], min(series[source].size, 2 * duration(start.timing)))
@@ -43,21 +46,20 @@ fn retimed_guesses<T: Owned + Copy>(
     align(whole, other, distance, wider, price / 4.0).partners()
   }) catch _ {
     // A bad distance beyond the caller's limits is no reason to fail.
-    return guesses
+    return within_limits
   }
 
   refined = List.filled_by(whole.size, at => mean_of_means(at, partners, series, mean))
   far = retimed(refined, median_timing(partners), start.samples.size, mean)
   wider_spreads = resampled(spreads(refined, partners, series, distance), start.samples.size)
 
-  // The wider pairings may have taken a peak for its neighbor. If so, their guess seldom fits the
-  // series better. But nor need a right one, since a blurred guess is nearer to what's out of
-  // reach.
-  is_far_likelier = only_gains(start.spreads, wider_spreads)
-    or total_from(far, series, distance, limits, price)
-      < total_from(near, series, distance, limits, price)
-
-  if is_far_likelier { [far, near] } else { [near, far] }
+  // The wider pairings may have taken a peak for its neighbor, and then their guess seldom has the
+  // lower total. Totals only settle a doubt, since they favor blurring what's out of reach.
+  if only_gains(start.spreads, wider_spreads) {
+    Retiming { guesses: [far, near] }
+  } else {
+    Retiming { guesses: [near, far], is_in_doubt: true }
+  }
 }
 
 // Whether the wider pairings lose next to nothing, beside their largest gain. Pairing a moment with
@@ -74,23 +76,6 @@ fn only_gains(spreads: [F64], wider_spreads: [F64]) -> Bool {
   }
 
   loss <= 0.02 * gain
-}
-
-// The totals of a guess's alignments with the series, added up. It's infinite if one of them fails.
-fn total_from<T: Owned + Copy>(
-  guess: [T],
-  series: [List<T>],
-  distance: pure fn(T, T) -> F64,
-  limits: Limits,
-  price: Price,
-) -> F64 {
-  var total = 0.0
-  for other in series {
-    alignment = align(guess, other, distance, limits, price) catch _ { return F64.infinity() }
-    total += alignment.total
-  }
-
-  total
 }
 
 // Limits that leave room to pair two series that are each within these of a third, with a sample
