@@ -106,6 +106,8 @@ pub fn average<T: Owned + Copy>(
   var lowest_totals = List.filled(series.size, F64.infinity())
   var starts = List<(Size, Guess<T>)>(), obstacles = List<Size>()
   for tried in 0..min(effort.max_starts, series.size) {
+    invariant untried.size == series.size - tried
+      and every index in untried { 0 <= index < series.size }
     invariant starts.size + obstacles.size >= tried
     invariant every (source, start) in starts {
       source < series.size
@@ -293,6 +295,10 @@ fn first_round<T: Owned + Copy>(
 
   var assessed = List<Guess<T>>()
   for guess in retiming.guesses {
+    invariant every moved in assessed {
+      moved.samples.size == length and is_average(moved.refined, series, mean, limits)
+    }
+
     moved = assess(guess, series, distance, mean, limits, price, edit obstacles) else continue
     assessed.push(moved)
   }
@@ -324,6 +330,7 @@ fn assess<T: Owned + Copy>(
 
   claim if succeeds and result is some(guess) {
     identical(guess.samples, samples)
+      and guess.totals.size == series.size
       and is_average(guess.refined, series, mean, limits)
       and every other in series { can_align(samples, other, distance, limits, price) }
   }
@@ -339,7 +346,7 @@ fn assess<T: Owned + Copy>(
 
   var partners = List<List<Partners>>(), totals = List<F64>(), cost = 0.0, is_in_step = true
   for index, other in series {
-    invariant partners.size == index
+    invariant partners.size == index and totals.size == index
     invariant every done, own in partners {
       own.size == samples.size and are_partners(own, series[done].size, limits)
     }

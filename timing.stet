@@ -33,20 +33,27 @@ fn retimed_guesses<T: Owned + Copy>(
 
   // The start may have left out a brief peak of its source, so that's used, unless it's very long.
   whole = resampled(series[source], min(series[source].size, 2 * duration(start.timing)))
-  partners = List.filled_by(series.size, index => {
-    other = series[index]
-    if index == source {
-      return align(whole, other, distance, Limits { max_drift: 0 }, price).partners()
+  var partners = List<List<Partners>>()
+  for index, other in series {
+    invariant partners.size == index
+    invariant every done, own in partners {
+      own.size == whole.size and every it in own { it.first <= it.last < series[done].size }
     }
 
-    wider = widened(limits, max(start.samples.size, other.size), whole.size)
+    wider = if index == source {
+      Limits { max_drift: 0 }
+    } else {
+      widened(limits, max(start.samples.size, other.size), whole.size)
+    }
 
     // The start may be twice as far from a moment as the median is, which calls for half the price.
     // That's halved again, since a start with a low peak gains less by reaching another.
-    align(whole, other, distance, wider, price / 4.0).partners()
-  }) catch _ {
-    // A bad distance beyond the caller's limits is no reason to fail.
-    return within_limits
+    alignment = align(whole, other, distance, wider, price / 4.0) catch _ {
+      // A bad distance beyond the caller's limits is no reason to fail.
+      return within_limits
+    }
+
+    partners.push(alignment.partners())
   }
 
   refined = List.filled_by(whole.size, at => mean_of_means(at, partners, series, mean))
