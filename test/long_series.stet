@@ -98,6 +98,23 @@ fn judge_quickly() {
   }
 }
 
+// The first eight recordings are idle. The rest have a peak, which is only worth reaching in them
+// all from its median position.
+fn average_peaks(length: Size, copies: Size) {
+  var series = List.filled(8, List.filled(length, 0.0))
+  for shift in [-2, 2, 0] {
+    series.grow_by(copies, List.filled_by(length, at => if at == length / 2 + shift {
+      9.0
+    } else {
+      0.0
+    }))
+  }
+
+  limits = Limits { max_stretch: 3, max_drift: 5 }
+  typical = timewarp.average(series, absolute_difference, arithmetic_mean, limits, price: 3.0)
+  ensure(typical.count(sample => sample != 0.0) == 1 and typical[length / 2] > 7.0, "the peak")
+}
+
 // Samples that hold nothing take no memory, so a series of them can be longer than the limit.
 data Blank {}
 
@@ -122,6 +139,8 @@ fn main() {
   bridge_most_gaps(1_000_000)
   judge_quickly()
   refuse_too_long()
+  average_peaks(20_000, 10)
+  average_peaks(20, 10_000)
 
   cycles = List.filled_by(50, slow => sawtooth(500, slow))
   typical = timewarp.average(cycles, absolute_difference, arithmetic_mean)
