@@ -1,7 +1,12 @@
 # Notes
 
 ## Open questions about the spec
-None.
+- **How tall is the series with the median timing, by which a moment is worth reaching?** A taller peak
+  is worth more lingering. It's taken to have the mean heights, as the average does.
+- **Which of rules 15 and 16 wins where the series can be read both ways?** Peaks of 1 and 10 in one
+  series, and 10 and 1 at the same places in another, are also one peak that moved, and some noise. If
+  every start is paired with every series sample by sample, rule 15 wins. Otherwise the peak is taken to
+  have moved if that leaves next to nothing unpaired, or gives a guess with a lower total.
 
 ## Rules that must always hold
 1. The pairing covers every sample of both series, and never goes backward.
@@ -30,6 +35,8 @@ None.
     distance rules that out. It's worth reaching if a series with the median timing, aligned with each
     series at my price and within my limits, has it paired with that series' own.
 17. A peak that most of the series have isn't lost because of where the rest are in my list.
+
+README.md says where my effort can't assure rules 15 to 17.
 
 ## Other rules
 - Two empty series have an empty pairing. An empty series and another have none.

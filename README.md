@@ -83,9 +83,27 @@ price 1.08
 **Too high a price hides real changes of pace.** A pause that's made up for later pays for the steps
 both ways. If that's more than it saves in distance, the series are paired sample by sample, so the
 part is called `alike`, or `different` if the shift takes it beyond your tolerance, and markers aren't
-moved with it. Small, brief features go first. In an average, such a moment is blurred: a peak comes out
-lower and wider, or as several. At a price that's some 10^16 times your distances, rounding loses those
-from the cost altogether.
+moved with it. Small, brief features go first. In an average, such a moment may be blurred: a peak comes
+out lower and wider, or as several. At a price that's some 10^16 times your distances, rounding loses
+those from the cost altogether.
+
+## Peaks in an average
+- A moment is *worth reaching* if a series with the median timing, aligned with each recording at your
+  price and within your limits, has that moment paired with the recording's own. It then comes out whole,
+  at its median position, unless your distance rules that out.
+- Where the recordings have their peaks in the same places, and aligning them within your limits pairs
+  each peak with its own, the average has those peaks there, and no others.
+- A peak that most recordings have isn't lost because of where the rest are in your list. The rest still
+  count, so they lower it, and can move it some way from its median position.
+
+`average` searches for these, and your effort can't always assure them:
+- The first needs a `max_starts` of 3 or more, if you set a price or a limit.
+- The third needs one of the starts to have the peak, which takes a `max_starts` of 2 or more. After the
+  first, they're chosen by how they differ from those before, and not by their place in the list. That
+  can still miss, mostly where different recordings lack different peaks, and few have them all. To try
+  every recording, set `max_starts` to their number. If none has every peak, one may still be blurred.
+- No effort assures them where one peak can be taken for another. That can happen to neighbors whose
+  heights differ widely between recordings, and a peak may then be moved or split.
 
 ## Markers at the edge of a hold
 Where the other series lingers, a marker has several partners, and only you know which one it means.
@@ -150,7 +168,7 @@ An infinite distance keeps those two from being paired. Positions count from 0.
 | `alignment.carry_to_second(markers, partner)`, `carry_to_first(markers, partner)` | Carries positions to the other series. A sample with several partners goes to the one that you choose. It fails for a position outside the series. |
 | `alignment.stretches(tolerance, change, max_gap)` | Divides both series into stretches where the second is `alike`, `faster`, `slower` or `different`. Each has its span in both series, its `speed()` and its `max_distance`. |
 | `alignment.suggested_price()` | Returns 40 times the median of the distances that are above 0, taking the lower of two middle ones. It's 0 if there are none, and the largest finite number if the product is too large. Ask it of two good recordings that were aligned with no price. |
-| `average(series, distance, mean, limits, effort, price)` | Returns a typical series of about the median length. For each of its samples, each series gives one value, which is the `mean` of its own samples that were paired with that one, and the sample is the `mean` of those values. It moves one of the series to the median timing and refines it, so a better average may exist. It pays the price in every pairing, and compares guesses by their cost. It passes over a guess whose cost is infinite, and fails if that leaves none. |
+| `average(series, distance, mean, limits, effort, price)` | Returns a typical series of about the median length. For each of its samples, each series gives one value, which is the `mean` of its own samples that were paired with that one, and the sample is the `mean` of those values. It moves one of the series to the median timing and refines it, so a better average may exist. The pairings that it's made from pay the price, though it also looks for the timing at a lower one. It passes over a guess whose cost is infinite, and fails if that leaves none. |
 
 | Option | Default | Meaning |
 |-|-|-|
@@ -161,7 +179,7 @@ An infinite distance keeps those two from being paired. Positions count from 0.
 | `tolerance` | | Paired samples that are further apart than this are `different`, whatever the pace. |
 | `PaceChange.min_ratio`, `min_shift` | 1.25, 5 | A stretch is faster or slower only if one series takes this many times as long, and this many samples more. No part of an `alike` stretch meets both. |
 | `max_gap` | 0 | The most samples that a gap may have in each series, and still be bridged. It's 0 or more. It doesn't change the pairing or the markers. |
-| `Effort.max_starts`, `max_rounds` | 8, 20 | How many series `average` tries as its first guess, and how often it refines the best. With fewer than 3 starts, a moment that your limits keep the start from reaching may miss its median position. |
+| `Effort.max_starts`, `max_rounds` | 8, 20 | How many series `average` tries as its first guess, and how often it refines the best. The rules on peaks need 3 starts or more: see "Peaks in an average". |
 
 ## Rules and limits
 - `max_stretch` and `max_drift` are the only limits on stretching, and both are off unless you set them.
@@ -178,7 +196,7 @@ An infinite distance keeps those two from being paired. Positions count from 0.
   with it. If an infinite distance rules out the median timing, the average starts from the timing of
   one of the series instead.
 - A series that your limits keep out of step still counts, and blurs the moments that it can't reach.
-  A moment that isn't worth the price of reaching is blurred in the same way.
+  A moment that isn't worth the price of reaching may be blurred in the same way.
 - `average` doesn't look beyond the series for a start. Where infinite distances rule out every start
   that it tries, it fails, though an average may exist.
 - The cost is exact, so a large `max_stretch` that binds is slow: 3,000 samples take over 10 seconds
@@ -195,8 +213,9 @@ limit of 3 doubles it, 100 takes 30 times as long, and 500 about 150 times. With
 limit also takes 16 bytes or more times `max_stretch` for each sample of the second series. A limit
 above 8 costs nothing if the cheapest pairing obeys it anyway. A price adds no time of its own, but
 it changes the pairing, so it can change whether that's so. `average` aligns every series once for
-each start and each round, and usually once more for the timing. Under limits it may also do so with
-no `max_stretch` and about twice the `max_drift`, which takes twice the memory.
+each start and each round, and usually once more for the timing. With limits or a price it may do so
+twice more. One of those has a quarter of the price, no `max_stretch` and about twice the `max_drift`,
+which takes twice the memory.
 
 ## What's proved
 All of this holds at any price, and with any `max_gap`.
@@ -283,4 +302,6 @@ terms, as do the `spec` functions beside each call.
   distance, and that a reason of `:bad_distance` or `:infinite_total` is true.
 - That the average resembles the series: its length, its timing, its use of the price, and its choice
   of starts and rounds.
+- The three rules on peaks in an average. The tests draw recordings, ask `align` which peaks are worth
+  reaching, and compare the average with the known answer.
 - The values of `arithmetic_mean` and the two distances.

@@ -37,8 +37,9 @@ AverageError is Shown {
 // Returns a typical series. For each of its samples, each series gives the `mean` of its own that
 // were paired with that one, and the sample is the `mean` of those values. `mean` is never given an
 // empty list. The result has the median length and timing, as far as the limits and the distance
-// allow. It's found by refining a guess, so a better one may exist. Every pairing pays the price
-// for lingering, so a moment that isn't worth reaching is blurred.
+// allow. It's found by refining a guess, so a better one may exist. The pairings that it's made
+// from pay the price for lingering, so a moment that isn't worth reaching from the median may be
+// blurred.
 pub fn average<T: Owned + Copy>(
   series: [List<T>],
   distance: pure fn(T, T) -> F64,
