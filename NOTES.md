@@ -2,7 +2,8 @@
 
 ## Open questions about the spec
 - **How tall is the series with the median timing, by which a moment is worth reaching?** A taller peak
-  is worth more lingering. It's taken to have the mean heights, as the average does.
+  is worth more lingering. It's taken to have the mean heights, as the average does. But a moment may
+  be blurred if it isn't also worth reaching from any of the series that are tried as starts.
 - **Which of rules 15 and 16 wins where the series can be read both ways?** Peaks of 1 and 10 in one
   series, and 10 and 1 at the same places in another, are also one peak that moved, and some noise. If
   every start is paired with every series sample by sample, rule 15 wins. Otherwise the peak is taken to
