@@ -223,7 +223,8 @@ All of this holds at any price, and with any `max_gap`.
 **The pairing**
 - It covers every sample of both series, never goes backward, and obeys the limits.
 - No pairing that obeys them has a lower cost. A cost is the floating-point sum from the first pair
-  to the last, with each step's price added as it's taken, so this is exact, rounding included.
+  to the last, with each step's price added just before the distance of the pair that it leads to, so
+  this is exact, rounding included.
 - Its `distances` are just those of the paired samples, and its `total` is their sum. Its `cost` is that
   pairing's own, is never below the total, and equals it at a price of 0.
 - `lingering_steps()` is the number of steps that linger.
@@ -247,8 +248,8 @@ All of this holds at any price, and with any `max_gap`.
 - An `alike` stretch doesn't meet both, and nor does any run of pairs inside it that keeps each sample
   with all its partners.
 
-`min_ratio` is first rounded to a multiple of 2^-32. For ratios from 1.000001 to a million, that
-changes it by at most a billionth.
+`min_ratio` is first rounded down to a multiple of 2^-32, so 55 samples against 50 reach a ratio of 1.1.
+For ratios from 1.000001 to a million, that changes it by at most a billionth.
 
 **Gaps**
 - A sample that's `faster`, `slower` or `different` with a `max_gap` of 0 has that verdict with any.
