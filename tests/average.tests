@@ -1,33 +1,10 @@
 import random
 import timewarp {
-  Effort, Limits, Price, absolute_difference, align, arithmetic_mean, average, squared_difference,
+  Effort, Limits, absolute_difference, align, arithmetic_mean, average, squared_difference,
 }
-
-pub fn typical(
-  series: [List<F64>],
-  limits: Limits = Limits {},
-  effort: Effort = Effort {},
-  price: Price = 0.0,
-) -> List<F64> {
-  average(series, squared_difference, arithmetic_mean, limits, effort, price)
-}
+import ./helpers { cycle, distance_up_to_one, expect_typical, phase_distance, typical }
 
 fn flat(lengths: [Size]) -> List<List<F64>> { lengths.map(length => List.filled(length, 1.0)) }
-
-// Shuffling the series makes no difference, beyond rounding.
-pub fn expect_typical(
-  series: [List<F64>],
-  wanted: [F64],
-  limits: Limits = Limits {},
-  price: Price = 0.0,
-) {
-  var rng = random.new(1), shuffled = copy series
-  for _ in 0..100 {
-    result = typical(shuffled, limits, price: price)
-    expect result.map(it => it.to_fixed(9)) == wanted.map(it => it.to_fixed(9))
-    rng.shuffle(edit shuffled)
-  }
-}
 
 test "peaks at different times average to one peak" {
   expect typical([[0.0, 8.0, 0.0, 0.0, 0.0], [0.0, 0.0, 9.0, 0.0, 0.0], [0.0, 0.0, 0.0, 10.0, 0.0]])
@@ -91,38 +68,31 @@ test "it says why there's no average" {
   expect "{timewarp.AverageError.cannot_align(1, :too_long)}".starts_with("can't align series 1")
 }
 
-// Only samples from the same phase of a cycle may be paired.
-pub fn phase_distance(a: F64, b: F64) -> F64 {
-  if a == b { 0.0 } else { F64.infinity() }
-}
-
-// Samples may be paired if they're no more than 1 apart.
-pub fn near_distance(a: F64, b: F64) -> F64 {
-  if (a - b).abs() <= 1.0 { (a - b).abs() } else { F64.infinity() }
-}
-
 test "a start that can't be aligned with every series is passed over" {
   // Shrinking the second series to three samples leaves out its 2.
   cycles: List<List<F64>> = [[1.0, 2.0, 3.0], [1.0, 1.0, 1.0, 2.0, 3.0, 3.0]]
   expect average(cycles, phase_distance, arithmetic_mean) == [1.0, 2.0, 3.0]
-  expect average([[0.0], [1.0], [2.0]], near_distance, arithmetic_mean) == [1.0]
+  expect average([[0.0], [1.0], [2.0]], distance_up_to_one, arithmetic_mean) == [1.0]
 }
 
 test "the nearest start is passed over too, if its first round can't be aligned" {
   var series: List<List<F64>> = [[1.0, 3.0, 1.0], [2.0, 0.0, 1.0], [1.0, 2.0, 2.0]]
-  expect average(series, near_distance, arithmetic_mean) == [1.0, 2.0, 4.0 / 3.0]
+  expect average(series, distance_up_to_one, arithmetic_mean) == [1.0, 2.0, 4.0 / 3.0]
 
   // Here no start is left. The first leads to [7/6, 7/3, 7/6], which has no partner for a 0.
   series[2] = [1.0, 0.0, 2.0]
-  expect average(series, near_distance, arithmetic_mean) fails :cannot_align(_, :infinite_total)
+  expect average(series, distance_up_to_one, arithmetic_mean) fails :cannot_align(
+    _, :infinite_total,
+  )
 }
 
 test "if every start is ruled out, it names the series that's in the way" {
   var series = List.filled(3, List.filled(1, 0.0))
   odd = each(0..=3)
   series.insert(odd, [5.0])
-  expect average(series, near_distance, arithmetic_mean) fails :cannot_align(named, :infinite_total)
-    and named == odd
+  expect average(series, distance_up_to_one, arithmetic_mean) fails :cannot_align(
+    named, :infinite_total,
+  ) and named == odd
 }
 
 test "a bad distance from a guess isn't passed over" {
@@ -130,13 +100,6 @@ test "a bad distance from a guess isn't passed over" {
     0,
     :bad_distance(_),
   )
-}
-
-// Counts up from 0, and stays in each phase for as many samples as it's told.
-pub fn cycle(holds: [Size]) -> List<F64> {
-  var samples = List<F64>()
-  for phase, hold in holds { samples.grow_by(hold, F64(phase)) }
-  samples
 }
 
 test "cycles with the same phases have an average, which has them too" (seed: u32) {
@@ -169,7 +132,7 @@ test "a peak has the mean of the heights, however long each is held" (seed: u32)
 }
 
 fn has_average(series: [List<F64>], limits: Limits, effort: Effort) -> Bool {
-  _ = average(series, near_distance, arithmetic_mean, limits, effort) catch _ { return false }
+  _ = average(series, distance_up_to_one, arithmetic_mean, limits, effort) catch _ { return false }
   true
 }
 
@@ -282,7 +245,8 @@ test "within limits too, every sample counts, and the average can be paired with
 
 fn traced_distance(a: Traced, b: Traced) -> F64 { squared_difference(a.value, b.value) }
 
-fn spread(samples: [F64], series: [List<F64>], limits: Limits) -> F64 {
+// The totals of aligning these samples with each series, added up.
+fn summed_totals(samples: [F64], series: [List<F64>], limits: Limits) -> F64 {
   var total = 0.0
   for other in series {
     total += align(samples, other, squared_difference, limits).total
@@ -296,13 +260,13 @@ test "rounds help, and with no lingering the average is as near as any of the se
 ) {
   series = values.map(samples => samples.map(value => F64(value)))
   limits = Limits { max_stretch: 3 }
-  rough = spread(typical(series, limits, Effort { max_rounds: 1 }), series, limits)
-  expect spread(typical(series, limits), series, limits) <= rough
+  rough = summed_totals(typical(series, limits, Effort { max_rounds: 1 }), series, limits)
+  expect summed_totals(typical(series, limits), series, limits) <= rough
 
   // The mean is rounded, so it can miss the best value by a little.
   even = Limits { max_stretch: 1 }
-  plain = spread(typical(series, even, Effort { max_rounds: 1 }), series, even)
-  for samples in series { expect plain <= spread(samples, series, even) + 1e-6 }
+  plain = summed_totals(typical(series, even, Effort { max_rounds: 1 }), series, even)
+  for samples in series { expect plain <= summed_totals(samples, series, even) + 1e-6 }
 }
 
 // The total counts each pair, and the average counts each series.
@@ -316,7 +280,7 @@ test "a series that lingers counts once, even if that leaves the average further
   limits = Limits { max_stretch: 3 }
   result = typical(series, limits, Effort { max_rounds: 1 })
   expect result == [0.0, 0.0, 0.0, 0.0, (3.5 + 2.0) / 4.0, 0.0]
-  expect spread(result, series, limits) > spread(series[3], series, limits)
+  expect summed_totals(result, series, limits) > summed_totals(series[3], series, limits)
 }
 
 // A mean doesn't minimize absolute differences, so with those a round can make the guess worse.

@@ -1,34 +1,13 @@
 // The average has each of the recordings' peaks, whole and in its place, and no others.
 import random
-import timewarp {
-  Limits, Price, absolute_difference, align, arithmetic_mean, average, squared_difference,
-}
-import ./average as averaging { expect_typical }
-
-type Difference = absolute | squared
-
-data Options { difference: Difference = :squared, limits: Limits = Limits {}, price: Price = 0.0 }
-
-fn Options.distance(self, a: F64, b: F64) -> F64 {
-  match @difference {
-    :absolute => absolute_difference(a, b)
-    :squared => squared_difference(a, b)
-  }
-}
-
-fn Options.typical(self, series: [List<F64>]) -> List<F64> {
-  average(series, (a, b) => @distance(a, b), arithmetic_mean, @limits, price: @price)
-}
-
-fn expect_near(result: [F64], wanted: [F64]) {
-  expect result.map(it => it.to_fixed(9)) == wanted.map(it => it.to_fixed(9))
-}
+import timewarp { Limits, Price, align, arithmetic_mean }
+import ./helpers { Difference, Peak, expect_near, expect_typical, typical, with_peaks }
 
 test "under a limit, peaks that are in the same places stay there" {
   var series: List<List<F64>> = [[0, 0, 0, 0, 3, 0, 0, 8, 0, 0], [0, 0, 0, 0, 10, 0, 0, 4, 0, 0]]
   if each(false, true) { series.reverse() }
-  options = Options { difference: each(Difference.all), limits: Limits { max_stretch: 2 } }
-  expect_near(options.typical(series), [0, 0, 0, 0, 6.5, 0, 0, 6, 0, 0])
+  result = typical(series, Limits { max_stretch: 2 }, difference: each(Difference.all))
+  expect_near(result, [0, 0, 0, 0, 6.5, 0, 0, 6, 0, 0])
 }
 
 // Five strokes, which peak at 10, 30 and so on, and fall evenly to 0 three samples to each side.
@@ -41,21 +20,12 @@ test "so do strokes of unlike heights, and none is added" {
   if each(false, true) { series.reverse() }
   series.insert(each(0..=2), strokes([5, 6, 3, 10, 8]))
 
-  result = Options { difference: :absolute, limits: Limits { max_stretch: 2 } }.typical(series)
+  result = typical(series, Limits { max_stretch: 2 }, difference: :absolute)
   for place in 10..100 by 20 {
     expect result[place - 1..place + 2].any(sample => sample > 4.0)
   }
 
   for at, sample in result { expect sample == 0.0 or (at % 20 - 10).abs() <= 5 }
-}
-
-data Peak { at: Size, height: F64 }
-
-// Is 0 but for its peaks, which are one sample wide.
-fn recording(length: Size, peaks: [Peak]) -> List<F64> {
-  var samples = List.filled(length, 0.0)
-  for peak in peaks { samples[peak.at] = peak.height }
-  samples
 }
 
 // Each peak at the median of its positions, with the mean of its heights.
@@ -67,17 +37,20 @@ fn median_peaks(drawn: [List<Peak>]) -> List<Peak> {
   })
 }
 
+data Options { difference: Difference = :squared, limits: Limits = Limits {}, price: Price = 0.0 }
+
 // Whether aligning two recordings pairs each peak with its own, and with nothing else.
 fn Options.pairs_peaks(self, length: Size, first: [Peak], second: [Peak]) -> Bool {
-  (one, other) = (recording(length, first), recording(length, second))
-  align(one, other, (a, b) => @distance(a, b), @limits, @price).pairs.all(pair => {
+  (one, other) = (with_peaks(length, first), with_peaks(length, second))
+  align(one, other, (a, b) => @difference.between(a, b), @limits, @price).pairs.all(pair => {
     first.find_where(it => it.at == pair.first) == second.find_where(it => it.at == pair.second)
   })
 }
 
 fn Options.expect_median_peaks(self, length: Size, drawn: [List<Peak>]) {
-  result = @typical(drawn.map(peaks => recording(length, peaks)))
-  expect_near(result, recording(length, median_peaks(drawn)))
+  series = drawn.map(peaks => with_peaks(length, peaks))
+  result = typical(series, @limits, price: @price, difference: @difference)
+  expect_near(result, with_peaks(length, median_peaks(drawn)))
 }
 
 test "peaks in the same places stay there, whenever aligning pairs each with its own" {
@@ -111,7 +84,7 @@ test "with a price, a peak that's worth reaching comes out whole, at its median 
 }
 
 test "it needn't be worth reaching from the other recordings, but from the median it must" {
-  series = [1, 1, 3, 5, 5].map(at => recording(7, [Peak { at, height: 9 }]))
+  series = [1, 1, 3, 5, 5].map(at => with_peaks(7, [Peak { at, height: 9 }]))
   expect_typical(series, [0, 0, 0, 9, 0, 0, 0], price: 30.0)
   expect_typical(series, [0, 3.6, 0, 1.8, 0, 3.6, 0], price: 100.0)
 }
@@ -127,8 +100,7 @@ test "a noisy pulse that's worth reaching comes out whole" {
   var rng = random.new(each(0..40))
   var series = [75, 75, 100, 125, 125].map(start => pulse(start, 10.0, edit rng))
   rng.shuffle(edit series)
-  options = Options { difference: :absolute, limits: Limits { max_stretch: 3 }, price: 1.0 }
-  for at, sample in options.typical(series) {
+  for at, sample in typical(series, Limits { max_stretch: 3 }, price: 1.0, difference: :absolute) {
     expect if 100 <= at < 103 { sample > 9.0 } else { sample < 1.0 }
   }
 }
@@ -146,7 +118,7 @@ test "peaks come out whole at their median positions, whenever they're worth rea
     }))
 
     // At the highest of these prices, a peak is worth reaching from about three samples away.
-    price = rng.float() * Options { difference }.distance(9.0, 0.0) / 3.0
+    price = rng.float() * difference.between(9.0, 0.0) / 3.0
     options = Options { difference, limits, price }
     wanted = median_peaks(drawn)
     if not drawn.all(peaks => options.pairs_peaks(length, wanted, peaks)) { continue }
@@ -159,10 +131,10 @@ test "a peak that's worth reaching comes out whole beside one that isn't" {
   (tall, low) = each((5, 15), (15, 5))
   height = each(-3.0, -6.0, -7.0)
   series = [-2, -2, 0, 2, 2].map(shift => {
-    recording(21, [Peak { at: tall + shift, height: 9 }, Peak { at: low - 2 * shift, height }])
+    with_peaks(21, [Peak { at: tall + shift, height: 9 }, Peak { at: low - 2 * shift, height }])
   })
 
-  result = Options { price: 30.0 }.typical(series)
+  result = typical(series, price: 30.0)
   expect_near(result[tall - 3..tall + 4], [0, 0, 0, 9, 0, 0, 0])
 }
 
@@ -180,8 +152,8 @@ test "peaks in the same places stay there if it's the price that pairs each with
 
 // 100 recordings have the common peaks. All but the first eight have one more, from 19 to 41.
 fn expect_late_peak(common: [Peak], height: F64) {
-  var series = List.filled(8, recording(60, common))
-    + List.filled_by(92, index => recording(60, common + [Peak { at: 19 + index % 23, height }]))
+  var series = List.filled(8, with_peaks(60, common))
+    + List.filled_by(92, index => with_peaks(60, common + [Peak { at: 19 + index % 23, height }]))
   var rng = random.new(1)
   match each("as made", "reversed", "shuffled") {
     "reversed" => series.reverse()
@@ -189,10 +161,10 @@ fn expect_late_peak(common: [Peak], height: F64) {
     else => {}
   }
 
-  result = Options { difference: each(Difference.all) }.typical(series)
+  result = typical(series, difference: each(Difference.all))
   at = result.find_last_where(sample => sample > 0.0) else panic("there's no peak")
   expect 29 <= at <= 31
-  expect_near(result, recording(60, common + [Peak { at, height: 0.92 * height }]))
+  expect_near(result, with_peaks(60, common + [Peak { at, height: 0.92 * height }]))
 }
 
 test "a peak isn't lost because the first eight recordings are idle" { expect_late_peak([], 9.0) }
@@ -203,7 +175,7 @@ test "nor because they only have another peak" {
 
 // Every recording has a dip, whose depth matters more to its cost than the peak does.
 fn with_dip(length: Size, peaks: [Peak], edit rng: random.Rng) -> List<F64> {
-  recording(length, peaks + [Peak { at: 2, height: -20.0 - 10.0 * rng.float() }])
+  with_peaks(length, peaks + [Peak { at: 2, height: -20.0 - 10.0 * rng.float() }])
 }
 
 test "a peak that most recordings have is kept, wherever the rest are and whatever their length" {
@@ -231,7 +203,8 @@ test "a peak that most recordings have is kept, wherever the rest are and whatev
       series.insert(min(nth * step, series.size), with_dip(24, [], edit rng))
     }
 
-    peak = options.typical(series).filter(sample => sample > 0.0)
+    result = typical(series, options.limits, price: options.price, difference: difference)
+    peak = result.filter(sample => sample > 0.0)
     expect_near(peak, [5.0 * F64(having) / F64(series.size)])
   }
 }

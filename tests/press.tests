@@ -1,48 +1,34 @@
 // The price on lingering, tried on noisy cycles of a press.
 import random
 import timewarp { Alignment, Limits, absolute_difference, align, arithmetic_mean, average }
-import ./average as averaging { typical }
+import ./helpers { press_cycle, typical }
 
 const limits = Limits { max_stretch: 3 }
 
 // Waits, rises, holds, falls in two parts and rests. That takes 1,000 samples with a hold of 300.
-fn press_cycle(hold: Size, edit rng: random.Rng) -> List<F64> {
-  phases: List<(Size, F64)> = [
-    (100, 0.0),
-    (150, 80.0),
-    (hold, 80.0),
-    (100, 30.0),
-    (150, 0.0),
-    (200, 0.0),
-  ]
-  var samples = List<F64>(), force = 0.0
-  for (count, target) in phases {
-    for step in 1..=count {
-      samples.push(force + (target - force) * F64(step) / F64(count) + 0.2 * (rng.float() - 0.5))
-    }
-
-    force = target
-  }
-
-  samples
+fn press_holding(hold: Size, edit rng: random.Rng) -> List<F64> {
+  press_cycle(
+    [(100, 0.0), (150, 80.0), (hold, 80.0), (100, 30.0), (150, 0.0), (200, 0.0)],
+    edit rng,
+  )
 }
 
 test "noise isn't taken for pace" (seed: u32) {
   var rng = random.new(seed)
-  (first, second) = (press_cycle(300, edit rng), press_cycle(300, edit rng))
+  (first, second) = (press_holding(300, edit rng), press_holding(300, edit rng))
   alignment = align(first, second, absolute_difference, limits, 1.0)
   expect alignment.stretches(1.0).map(stretch => stretch.verdict) == [:alike]
 }
 
 test "a hold that ran long is the only change of pace" (seed: u32) {
   var rng = random.new(seed)
-  (first, second) = (press_cycle(300, edit rng), press_cycle(450, edit rng))
+  (first, second) = (press_holding(300, edit rng), press_holding(450, edit rng))
   expect_long_hold(align(first, second, absolute_difference, limits, 1.0))
 }
 
 test "a hold that ran long is one stretch, once its gaps are bridged" (seed: u32) {
   var rng = random.new(seed)
-  (first, second) = (press_cycle(300, edit rng), press_cycle(450, edit rng))
+  (first, second) = (press_holding(300, edit rng), press_holding(450, edit rng))
   stretches = align(first, second, absolute_difference, limits, 1.0).stretches(1.0, max_gap: 300)
   expect stretches.map(stretch => stretch.verdict) == [:alike, :slower, :alike]
 }
@@ -65,8 +51,8 @@ test "a hold at the edge of the tolerance is one difference, once its gaps are b
   seed: u32,
 ) {
   var rng = random.new(seed)
-  first = press_cycle(300, edit rng)
-  var second = press_cycle(300, edit rng)
+  first = press_holding(300, edit rng)
+  var second = press_holding(300, edit rng)
   for at in 250..550 { second[at] += 1.0 }
 
   stretches = align(first, second, absolute_difference, limits, 1.0).stretches(1.0, max_gap: 30)
@@ -84,18 +70,18 @@ fn deviation(samples: [F64]) -> F64 {
 test "the average of 20 cycles keeps little of their noise" {
   set_time_limit(120s)
   var rng = random.new(1)
-  cycles = List.filled_by(20, _ => press_cycle(300, edit rng))
+  cycles = List.filled_by(20, _ => press_holding(300, edit rng))
   expect deviation(typical(cycles, limits, price: 1.0)[260..541]) < 0.02
 }
 
 test "a suggested price serves to average good cycles, and to compare a new one with them" {
   set_time_limit(120s)
   var rng = random.new(1)
-  good = List.filled_by(4, _ => press_cycle(300, edit rng))
+  good = List.filled_by(4, _ => press_holding(300, edit rng))
   price = align(good[0], good[1], absolute_difference, limits).suggested_price()
   usual = average(good, absolute_difference, arithmetic_mean, limits, price: price)
 
-  steady = align(usual, press_cycle(300, edit rng), absolute_difference, limits, price)
+  steady = align(usual, press_holding(300, edit rng), absolute_difference, limits, price)
   expect steady.stretches(1.0).map(stretch => stretch.verdict) == [:alike]
-  expect_long_hold(align(usual, press_cycle(450, edit rng), absolute_difference, limits, price))
+  expect_long_hold(align(usual, press_holding(450, edit rng), absolute_difference, limits, price))
 }

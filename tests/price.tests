@@ -4,7 +4,7 @@ import tasks
 import timewarp {
   Effort, Limits, Pair, Price, absolute_difference, align, arithmetic_mean, average,
 }
-import ./average as averaging { expect_typical, phase_distance, typical }
+import ./helpers { Peak, expect_typical, phase_distance, typical, with_peaks }
 
 const late: List<F64> = [0, 0, 1, 0, 0]
 const early: List<F64> = [0, 1, 0, 0, 0]
@@ -127,13 +127,11 @@ test "one odd recording doesn't set the timing at any price, though it may be bl
 ) {
   var rng = random.new(seed)
   (usual, odd) = (1 + rng.below(10), 1 + rng.below(10))
-  var series = List.filled_by(2 + rng.below(6), _ => peak_at(usual, edit rng))
-  series.insert(rng.below(series.size + 1), peak_at(odd, edit rng))
+  var peaks =
+    List.filled_by(2 + rng.below(6), _ => Peak { at: usual, height: F64(7 + rng.below(4)) })
+  peaks.insert(rng.below(peaks.size + 1), Peak { at: odd, height: F64(7 + rng.below(4)) })
+  series = peaks.map(peak => with_peaks(12, [peak]))
   effort = Effort { max_starts: 1 + rng.below(8) }
   result = typical(series, effort: effort, price: each(0.1, 3.0, 10.0, 30.0, 1000.0))
   expect result.find_max_by(sample => sample) == usual
-}
-
-fn peak_at(position: Int, edit rng: random.Rng) -> List<F64> {
-  List.filled_by(12, at => if at == position { 7.0 + F64(rng.below(4)) } else { 0.0 })
 }

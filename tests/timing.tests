@@ -1,6 +1,8 @@
 import random
 import timewarp { Effort, Limits, align, arithmetic_mean, average }
-import ./average as averaging { cycle, expect_typical, near_distance, phase_distance, typical }
+import ./helpers {
+  Peak, cycle, distance_up_to_one, expect_typical, phase_distance, press_cycle, typical, with_peaks,
+}
 
 test "one early recording doesn't set the timing, though its height is the most typical" {
   expect_typical(
@@ -48,7 +50,7 @@ test "if the median timing is ruled out, the average has one that isn't" {
 test "of the timings that are left, it has the one nearest the median, whatever the heights" {
   var series = [2, 2, 2, 2, 6, 9].map(zeros => step_up(zeros))
   series.insert(each(0..=6), step_up(3).map(sample => sample + 0.25))
-  expect rounded(average(series, near_distance, arithmetic_mean, Limits { max_stretch: 3 }))
+  expect rounded(average(series, distance_up_to_one, arithmetic_mean, Limits { max_stretch: 3 }))
     == step_up(3)
 }
 
@@ -119,13 +121,13 @@ test "one very long recording doesn't set the timing under a limit on drift" {
 }
 
 test "a bad distance beyond the limit on drift doesn't make it fail" {
-  ramp: List<F64> = [0, 1, 2, 3, 4]
+  rising: List<F64> = [0, 1, 2, 3, 4]
   expect average(
-    [ramp, ramp.map(sample => sample + 0.5)],
+    [rising, rising.map(sample => sample + 0.5)],
     (a, b) => if (a - b).abs() <= 2.0 { (a - b) * (a - b) } else { F64.nan() },
     arithmetic_mean,
     Limits { max_drift: 1 },
-  ) == ramp.map(sample => sample + 0.25)
+  ) == rising.map(sample => sample + 0.25)
 }
 
 test "if the limits make the average longer, its timing stretches evenly" (seed: u32) {
@@ -150,26 +152,23 @@ fn expect_even_stretch(seed: u32) {
 
 test "if the limits make the average shorter, a brief peak keeps its place in it" {
   position = each(2..14)
-  usual = List.filled_by(16, at => if at == position { 6.0 } else { 0.0 })
+  usual = with_peaks(16, [Peak { at: position, height: 6 }])
   result = typical(List.filled(5, usual) + [List.filled(4, 0.0)], Limits { max_stretch: 3 })
   peak = result.find_max_by(sample => sample) else panic("it's empty")
   expect result.size == 12 and result[peak] == 5.0
   expect (F64(peak) - 0.75 * F64(position)).abs() < 1.0
 }
 
-// The force of a press, which waits, closes, holds, opens and rests, in 200 samples.
-fn press_cycle(wait: Size, edit rng: random.Rng) -> List<F64> {
-  scale = 0.96 + 0.08 * rng.float()
-  List.filled_by(200, at => {
-    closed = min(at + 1 - wait, wait + 119 - at).clamp(0, 30)
-    scale * 80.0 * F64(closed) / 30.0 + 0.2 * (rng.float() - 0.5)
-  })
+// Waits, closes, holds, opens and rests, in 200 samples. Its force varies from cycle to cycle.
+fn press_waiting(wait: Size, edit rng: random.Rng) -> List<F64> {
+  force = 80.0 * (0.96 + 0.08 * rng.float())
+  press_cycle([(wait, 0.0), (30, force), (60, force), (30, 0.0), (80 - wait, 0.0)], edit rng)
 }
 
 // Averages eight cycles, of which one is 25 samples late.
 fn expect_press_on_time(limits: Limits, edit rng: random.Rng) {
   late = rng.below(8)
-  cycles = List.filled_by(8, index => press_cycle(if index == late { 65 } else { 40 }, edit rng))
+  cycles = List.filled_by(8, index => press_waiting(if index == late { 65 } else { 40 }, edit rng))
   result = typical(cycles, limits)
   expect result.find_where(force => force > 40.0) is some(first) and (first - 55).abs() <= 2
   expect result.find_last_where(force => force > 40.0) is some(last) and (last - 143).abs() <= 2

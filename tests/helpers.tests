@@ -1,0 +1,85 @@
+// Series that several files of tests are built from, and the calls that they make on them.
+import random
+import timewarp {
+  Effort, Limits, Price, absolute_difference, arithmetic_mean, average, squared_difference,
+}
+
+// Counts up from 0, and stays in each phase for as many samples as it's told.
+pub fn cycle(holds: [Size]) -> List<F64> {
+  var samples = List<F64>()
+  for phase, hold in holds { samples.grow_by(hold, F64(phase)) }
+  samples
+}
+
+// Only samples from the same phase of a cycle may be paired.
+pub fn phase_distance(a: F64, b: F64) -> F64 {
+  if a == b { 0.0 } else { F64.infinity() }
+}
+
+// Samples may be paired if they're no more than 1 apart.
+pub fn distance_up_to_one(a: F64, b: F64) -> F64 {
+  if (a - b).abs() <= 1.0 { (a - b).abs() } else { F64.infinity() }
+}
+
+pub data Peak { at: Size, height: F64 }
+
+// Is 0 but for its peaks, which are one sample wide.
+pub fn with_peaks(length: Size, peaks: [Peak]) -> List<F64> {
+  var samples = List.filled(length, 0.0)
+  for peak in peaks { samples[peak.at] = peak.height }
+  samples
+}
+
+// The force of a press, with noise. Each phase is a number of samples, and the force that it ends
+// at.
+pub fn press_cycle(phases: [(Size, F64)], edit rng: random.Rng) -> List<F64> {
+  var samples = List<F64>(), force = 0.0
+  for (count, target) in phases {
+    for step in 1..=count {
+      samples.push(force + (target - force) * F64(step) / F64(count) + 0.2 * (rng.float() - 0.5))
+    }
+
+    force = target
+  }
+
+  samples
+}
+
+pub type Difference = absolute | squared
+
+pub fn Difference.between(self, a: F64, b: F64) -> F64 {
+  match self {
+    :absolute => absolute_difference(a, b)
+    :squared => squared_difference(a, b)
+  }
+}
+
+// The average, by the arithmetic mean.
+pub fn typical(
+  series: [List<F64>],
+  limits: Limits = Limits {},
+  effort: Effort = Effort {},
+  price: Price = 0.0,
+  difference: Difference = :squared,
+) -> List<F64> {
+  average(series, (a, b) => difference.between(a, b), arithmetic_mean, limits, effort, price)
+}
+
+// They're the same, but for rounding.
+pub fn expect_near(result: [F64], wanted: [F64]) {
+  expect result.map(it => it.to_fixed(9)) == wanted.map(it => it.to_fixed(9))
+}
+
+// This is their average, however they're shuffled.
+pub fn expect_typical(
+  series: [List<F64>],
+  wanted: [F64],
+  limits: Limits = Limits {},
+  price: Price = 0.0,
+) {
+  var rng = random.new(1), shuffled = copy series
+  for _ in 0..100 {
+    expect_near(typical(shuffled, limits, price: price), wanted)
+    rng.shuffle(edit shuffled)
+  }
+}
