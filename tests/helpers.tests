@@ -1,7 +1,8 @@
 // Series that several files of tests are built from, and the calls that they make on them.
 import random
 import timewarp {
-  Effort, Limits, Price, absolute_difference, arithmetic_mean, average, squared_difference,
+  Effort, Gap, Limits, PaceChange, Price, Stretch, Tolerance, absolute_difference, align,
+  arithmetic_mean, average, squared_difference,
 }
 
 // Counts up from 0, and stays in each phase for as many samples as it's told.
@@ -9,6 +10,13 @@ pub fn cycle(holds: [Size]) -> List<F64> {
   var samples = List<F64>()
   for phase, hold in holds { samples.grow_by(hold, F64(phase)) }
   samples
+}
+
+// The samples 0, 10, 20 and so on. Each hold is one of their positions, and how many times the
+// sample there comes.
+pub fn ramp(count: Size, holds: [(Int, Size)] = []) -> List<F64> {
+  cycle(List.filled_by(count, at => holds.first_where(hold => hold.0 == at)?.1 else 1))
+    .map(phase => 10.0 * phase)
 }
 
 // Only samples from the same phase of a cycle may be paired.
@@ -43,6 +51,33 @@ pub fn press_cycle(phases: [(Size, F64)], edit rng: random.Rng) -> List<F64> {
   }
 
   samples
+}
+
+// The stretches of an alignment by the absolute difference.
+pub fn stretches(
+  first: [F64],
+  second: [F64],
+  tolerance: Tolerance,
+  change: PaceChange = PaceChange {},
+  max_gap: Gap = 0,
+) -> List<Stretch> {
+  align(first, second, absolute_difference).stretches(tolerance, change, max_gap)
+}
+
+// Those stretches as text. It gives one span where that's the same in both series.
+pub fn report(
+  first: [F64],
+  second: [F64],
+  tolerance: Tolerance,
+  change: PaceChange = PaceChange {},
+  max_gap: Gap = 0,
+) -> Text {
+  stretches(first, second, tolerance, change, max_gap)
+    .map(it => {
+      in_first = "{it.verdict} {it.first.start}..{it.first.end}"
+      if it.first == it.second { in_first } else { "{in_first} {it.second.start}..{it.second.end}" }
+    })
+    .join(", ")
 }
 
 pub type Difference = absolute | squared

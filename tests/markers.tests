@@ -1,4 +1,5 @@
 import timewarp { Alignment, NoSuchSample, Partner, absolute_difference, align }
+import ./helpers { ramp }
 
 fn example() -> Alignment {
   align([0.0, 5.0, 9.0, 9.0, 2.0], [0.0, 5.0, 5.0, 5.0, 9.0, 2.0], absolute_difference)
@@ -9,15 +10,11 @@ test "a marker goes to the middle of its partners" {
   expect example().carry_to_first([0, 1, 2, 3, 4, 5]) == [0, 1, 1, 1, 2, 4]
 }
 
-// A ramp of 20 that holds its sample 10.
-fn held(count: Size) -> List<F64> {
-  List.filled_by(19 + count, at => F64(10 * (min(at, 10) + max(at - 9 - count, 0))))
-}
-
 test "a marker at the edge of a hold goes to the partner that I choose" {
   price = each(0.0, 1.0)
-  forward = align(held(300), held(450), absolute_difference, price: price)
-  backward = align(held(450), held(300), absolute_difference, price: price)
+  (short, long) = (ramp(20, [(10, 300)]), ramp(20, [(10, 450)]))
+  forward = align(short, long, absolute_difference, price: price)
+  backward = align(long, short, absolute_difference, price: price)
   markers: List<Int> = [9, 10, 309, 310]
   (partner, start) = each((Partner.first, 10), (Partner.middle, 85), (Partner.last, 160))
   expect forward.carry_to_second(markers, partner) == [9, start, 459, 460]

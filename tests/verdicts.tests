@@ -1,6 +1,7 @@
 // Checks each stretch against the pairs that it stands for, by counting them.
 import random
 import timewarp { Alignment, Gap, Limits, PaceChange, Span, Stretch, absolute_difference, align }
+import ./helpers { cycle }
 
 fn covers(spans: [Span], size: Size) -> Bool {
   var next = 0
@@ -93,8 +94,8 @@ fn as_one(run: [Stretch], change: PaceChange) -> Stretch? {
   if is_true { whole } else { none }
 }
 
-// A slow model. It joins each run of brief gaps as the ticket says. Only where the verdict wouldn't
-// be true of the whole run does it go gap by gap.
+// A slow model. It makes one stretch of each run of brief gaps and their neighbors. Only where the
+// verdict wouldn't be true of the whole run does it go gap by gap.
 fn bridged(stretches: [Stretch], max_gap: Gap, change: PaceChange) -> List<Stretch> {
   var joined = List<Stretch>(), start = 0
   while start < stretches.size {
@@ -156,19 +157,15 @@ fn expect_true_report(
   }
 }
 
-fn uneven_ramp(edit rng: random.Rng) -> List<F64> {
-  var samples = List<F64>()
-  for value in 0..30 {
-    samples.grow_by(if rng.below(3) == 0 { 1 + rng.below(7) } else { 1 }, F64(value))
-  }
-
-  samples.map(value => value + if rng.below(25) == 0 { 0.4 } else { 0.1 * rng.float() })
+fn noisy_cycle(edit rng: random.Rng) -> List<F64> {
+  holds: List<Size> = List.filled_by(30, _ => if rng.below(3) == 0 { 1 + rng.below(7) } else { 1 })
+  cycle(holds).map(value => value + if rng.below(25) == 0 { 0.4 } else { 0.1 * rng.float() })
 }
 
 test "stretches cover both series, and each verdict is true" (seed: u32) {
   var rng = random.new(seed)
-  first = uneven_ramp(edit rng)
-  second = uneven_ramp(edit rng)
+  first = noisy_cycle(edit rng)
+  second = noisy_cycle(edit rng)
   change = PaceChange { min_ratio: 1.01 + 2.0 * rng.float(), min_shift: 1 + rng.below(6) }
   expect_true_report(first, second, Limits { max_stretch: 7 }, 0.25, change)
 }
