@@ -5,6 +5,9 @@ import timewarp {
   arithmetic_mean, average, squared_difference,
 }
 
+// Series of these lengths, whose samples are all 1.
+pub fn flat(lengths: [Size]) -> List<List<F64>> { lengths.map(length => List.filled(length, 1.0)) }
+
 // Counts up from 0, and stays in each phase for as many samples as it's told.
 pub fn cycle(holds: [Size]) -> List<F64> {
   var samples = List<F64>()
@@ -51,6 +54,14 @@ pub fn press_cycle(phases: [(Size, F64)], edit rng: random.Rng) -> List<F64> {
   }
 
   samples
+}
+
+// Waits, rises, holds, falls in two parts and rests. That takes 1,000 samples with a hold of 300.
+pub fn press_holding(hold: Size, edit rng: random.Rng) -> List<F64> {
+  press_cycle(
+    [(100, 0.0), (150, 80.0), (hold, 80.0), (100, 30.0), (150, 0.0), (200, 0.0)],
+    edit rng,
+  )
 }
 
 // The stretches of an alignment by the absolute difference.

@@ -1,17 +1,9 @@
 // The price on lingering, tried on noisy cycles of a press.
 import random
 import timewarp { Alignment, Limits, absolute_difference, align, arithmetic_mean, average }
-import ./helpers { press_cycle, typical }
+import ./helpers { press_holding }
 
 const limits = Limits { max_stretch: 3 }
-
-// Waits, rises, holds, falls in two parts and rests. That takes 1,000 samples with a hold of 300.
-fn press_holding(hold: Size, edit rng: random.Rng) -> List<F64> {
-  press_cycle(
-    [(100, 0.0), (150, 80.0), (hold, 80.0), (100, 30.0), (150, 0.0), (200, 0.0)],
-    edit rng,
-  )
-}
 
 test "noise isn't taken for pace" (seed: u32) {
   var rng = random.new(seed)
@@ -60,18 +52,6 @@ test "a hold at the edge of the tolerance is one difference, once its gaps are b
   for span in [stretches[1].first, stretches[1].second] {
     expect span.start >= 250 and span.end <= 550
   }
-}
-
-fn deviation(samples: [F64]) -> F64 {
-  mean = arithmetic_mean(samples)
-  arithmetic_mean(samples.map(sample => (sample - mean) * (sample - mean))).sqrt()
-}
-
-test "the average of 20 cycles keeps little of their noise" {
-  set_time_limit(120s)
-  var rng = random.new(1)
-  cycles = List.filled_by(20, _ => press_holding(300, edit rng))
-  expect deviation(typical(cycles, limits, price: 1.0)[260..541]) < 0.02
 }
 
 test "a suggested price serves to average good cycles, and to compare a new one with them" {

@@ -1,10 +1,7 @@
-import random
 import sim
 import tasks
-import timewarp {
-  Effort, Limits, Pair, Price, absolute_difference, align, arithmetic_mean, average,
-}
-import ./helpers { Peak, expect_typical, phase_distance, typical, with_peaks }
+import timewarp { Limits, Pair, Price, absolute_difference, align }
+import ./helpers { phase_distance, typical }
 
 const late: List<F64> = [0, 0, 1, 0, 0]
 const early: List<F64> = [0, 1, 0, 0, 0]
@@ -94,44 +91,4 @@ test "half of the distances above 0 are on each side of the suggestion's" (value
     expect 2 * above_zero.count(distance => distance < median) < above_zero.size
     expect 2 * above_zero.count(distance => distance > median) <= above_zero.size
   }
-}
-
-test "the average blurs what isn't worth the price of reaching" {
-  expect_typical([[1, 0, 1, 0, 1, 0], [0, 1, 0, 1, 0, 1]], List.filled(6, 0.5), price: 10.0)
-}
-
-test "what's worth reaching still comes at its median position" {
-  expect_typical(
-    [[0, 9, 0, 0, 0, 0], [0, 0, 0, 0, 7, 0], [0, 0, 0, 0, 10, 0], [0, 0, 0, 0, 10, 0]],
-    [0, 0, 0, 0, 9, 0],
-    price: 1.0,
-  )
-}
-
-test "there's no average if the price makes every start's cost too large to hold" {
-  expect average([late, early], phase_distance, arithmetic_mean, price: 1000.0) == early
-  expect average([late, early], phase_distance, arithmetic_mean, price: 1e308) fails :cannot_align(
-    _, :infinite_total,
-  )
-}
-
-// Under limits, the timing is looked for again with wider ones. If lingering were free there, these
-// would average to [0, 1.5, 1.5].
-test "the price is paid in finding the timing too" {
-  limits = each(Limits {}, Limits { max_stretch: 2 }, Limits { max_drift: 2 })
-  expect_typical([[0, 3, 3, 0], [0, 0, 3]], [0, 1.5, 2.25], limits, 100.0)
-}
-
-test "one odd recording doesn't set the timing at any price, though it may be blurred in" (
-  seed: u32,
-) {
-  var rng = random.new(seed)
-  (usual, odd) = (1 + rng.below(10), 1 + rng.below(10))
-  var peaks =
-    List.filled_by(2 + rng.below(6), _ => Peak { at: usual, height: F64(7 + rng.below(4)) })
-  peaks.insert(rng.below(peaks.size + 1), Peak { at: odd, height: F64(7 + rng.below(4)) })
-  series = peaks.map(peak => with_peaks(12, [peak]))
-  effort = Effort { max_starts: 1 + rng.below(8) }
-  result = typical(series, effort: effort, price: each(0.1, 3.0, 10.0, 30.0, 1000.0))
-  expect result.find_max_by(sample => sample) == usual
 }

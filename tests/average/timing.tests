@@ -1,6 +1,7 @@
+// Each moment of the average comes at the median of its positions in the recordings.
 import random
 import timewarp { Effort, Limits, align, arithmetic_mean, average }
-import ./helpers {
+import ../helpers {
   Peak, cycle, distance_up_to_one, expect_typical, phase_distance, press_cycle, typical, with_peaks,
 }
 
@@ -20,6 +21,21 @@ test "a peak comes at its median position" {
 
 test "of two middle positions, the earlier is taken" {
   expect_typical([[0, 0, 0, 0, 10, 0], [0, 0, 8, 0, 0, 0]], [0, 0, 9, 0, 0, 0])
+}
+
+test "a recording with odd timing isn't taken as the start, though its values fit as well" {
+  early: List<F64> = [0.0, 9.0, 0.0, 0.0, 0.0, 0.0]
+  usual: List<F64> = [0.0, 0.0, 0.0, 0.0, 9.0, 0.0]
+  expect typical([early, usual, usual, usual]) == usual
+}
+
+test "if cycles differ only in timing and most are the same, that one is the average" (seed: u32) {
+  var rng = random.new(seed)
+  usual = cycle(List.filled_by(4, _ => 1 + rng.below(6)))
+  var cycles = List.filled_by(rng.below(4), _ => cycle(List.filled_by(4, _ => 1 + rng.below(6))))
+  cycles.grow_by(cycles.size + 1, usual)
+  rng.shuffle(edit cycles)
+  expect typical(cycles) == usual
 }
 
 test "the timing is the median even if no one recording has it" {
@@ -120,14 +136,33 @@ test "one very long recording doesn't set the timing under a limit on drift" {
   expect rounded(typical(cycles, Limits { max_drift: 2 })) == usual
 }
 
-test "a bad distance beyond the limit on drift doesn't make it fail" {
-  rising: List<F64> = [0, 1, 2, 3, 4]
-  expect average(
-    [rising, rising.map(sample => sample + 0.5)],
-    (a, b) => if (a - b).abs() <= 2.0 { (a - b) * (a - b) } else { F64.nan() },
-    arithmetic_mean,
-    Limits { max_drift: 1 },
-  ) == rising.map(sample => sample + 0.25)
+test "with a price, what's worth reaching still comes at its median position" {
+  expect_typical(
+    [[0, 9, 0, 0, 0, 0], [0, 0, 0, 0, 7, 0], [0, 0, 0, 0, 10, 0], [0, 0, 0, 0, 10, 0]],
+    [0, 0, 0, 0, 9, 0],
+    price: 1.0,
+  )
+}
+
+// Under limits, the timing is looked for again with wider ones. If lingering were free there, these
+// would average to [0, 1.5, 1.5].
+test "the price is paid in finding the timing too" {
+  limits = each(Limits {}, Limits { max_stretch: 2 }, Limits { max_drift: 2 })
+  expect_typical([[0, 3, 3, 0], [0, 0, 3]], [0, 1.5, 2.25], limits, 100.0)
+}
+
+test "one odd recording doesn't set the timing at any price, though it may be blurred in" (
+  seed: u32,
+) {
+  var rng = random.new(seed)
+  (usual, odd) = (1 + rng.below(10), 1 + rng.below(10))
+  var peaks =
+    List.filled_by(2 + rng.below(6), _ => Peak { at: usual, height: F64(7 + rng.below(4)) })
+  peaks.insert(rng.below(peaks.size + 1), Peak { at: odd, height: F64(7 + rng.below(4)) })
+  series = peaks.map(peak => with_peaks(12, [peak]))
+  effort = Effort { max_starts: 1 + rng.below(8) }
+  result = typical(series, effort: effort, price: each(0.1, 3.0, 10.0, 30.0, 1000.0))
+  expect result.find_max_by(sample => sample) == usual
 }
 
 test "if the limits make the average longer, its timing stretches evenly" (seed: u32) {

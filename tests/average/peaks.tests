@@ -1,7 +1,12 @@
 // The average has each of the recordings' peaks, whole and in its place, and no others.
 import random
 import timewarp { Limits, Price, align, arithmetic_mean }
-import ./helpers { Difference, Peak, expect_near, expect_typical, typical, with_peaks }
+import ../helpers { Difference, Peak, expect_near, expect_typical, typical, with_peaks }
+
+test "peaks at different times average to one peak" {
+  expect typical([[0.0, 8.0, 0.0, 0.0, 0.0], [0.0, 0.0, 9.0, 0.0, 0.0], [0.0, 0.0, 0.0, 10.0, 0.0]])
+    == [0.0, 0.0, 9.0, 0.0, 0.0]
+}
 
 test "under a limit, peaks that are in the same places stay there" {
   var series: List<List<F64>> = [[0, 0, 0, 0, 3, 0, 0, 8, 0, 0], [0, 0, 0, 0, 10, 0, 0, 4, 0, 0]]
