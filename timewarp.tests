@@ -56,6 +56,16 @@ test "a bad distance is refused, with the samples that gave it" {
   expect align([1.0], [1.0, 2.0], (a, b) => a - b) fails :bad_distance(Pair { first: 0, second: 1 })
 }
 
+test "a bad distance is only noticed within the limit on drift" {
+  series = [1.0, 2.0, 3.0]
+  alignment = align(series, series, (a, b) => a - b, Limits { max_drift: 0 })
+  expect positions(alignment) == [(0, 0), (1, 1), (2, 2)] and alignment.total == 0.0
+  expect align(series, series, (a, b) => a - b, Limits { max_drift: 1 }) fails :bad_distance(Pair {
+    first: 0,
+    second: 1,
+  })
+}
+
 test "an infinite distance keeps two samples apart, and the series may differ in type" {
   distance_of = [[0.0, F64.infinity()], [F64.infinity(), 0.0]]
   alignment = align([0, 1, 1], [false, true], (a, b) => distance_of[a][Int(b)])

@@ -84,6 +84,14 @@ test "of gaps in a row that can't all be bridged, the earliest that can be goes 
     == "slower 0..1 0..6, alike 1..60 6..65, slower 60..96 65..111"
 }
 
+test "a larger gap may bridge an earlier one in place of a later" {
+  halting = ramp(71, [(0, 6), (36, 6), (70, 6)])
+  expect report(ramp(71), halting, 1.0, max_gap: 33)
+    == "slower 0..1 0..6, alike 1..36 6..41, slower 36..71 41..86"
+  expect report(ramp(71), halting, 1.0, max_gap: 35)
+    == "slower 0..37 0..47, alike 37..70 47..80, slower 70..71 80..86"
+}
+
 test "an alike stretch between unlike verdicts stays, and empty series have no stretches" {
   max_gap = each(0, 1, 2, 7, 1000, Int.max_value())
   mixed: List<F64> = [0, 10, 23, 30, 40, 50, 50, 50, 50, 50, 50, 50, 60, 70, 83, 90, 100, 110]

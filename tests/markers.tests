@@ -1,4 +1,4 @@
-import timewarp { Alignment, NoSuchSample, Partner, absolute_difference, align }
+import timewarp { Alignment, Limits, NoSuchSample, Partner, absolute_difference, align }
 import ./helpers { ramp }
 
 fn example() -> Alignment {
@@ -29,6 +29,15 @@ test "the choice only matters to a sample that has several partners" {
   expect alignment.carry_to_second([2, 1, 0], partner) == [5, five, 0]
   expect alignment.carry_to_first([1, 4, 5], partner) == [1, 1, 2]
   expect alignment.carry_to_second([3], partner) fails NoSuchSample { marker: 3 }
+}
+
+test "a limit on stretching shares a hold among the markers beside it" {
+  held = [0.0, 5.0, 5.0, 5.0, 5.0, 5.0, 9.0]
+  alignment = align([0.0, 5.0, 9.0], held, absolute_difference, Limits { max_stretch: 3 })
+  expect alignment.total == 8.0
+  expect alignment.carry_to_second([0, 1, 2], :first) == [0, 1, 4]
+  expect alignment.carry_to_second([0, 1, 2], :middle) == [0, 2, 5]
+  expect alignment.carry_to_second([0, 1, 2], :last) == [0, 3, 6]
 }
 
 test "markers may be unsorted, repeated or absent" {

@@ -1,7 +1,7 @@
 import sim
 import tasks
-import timewarp { Limits, Pair, Price, absolute_difference, align }
-import ./helpers { phase_distance, typical }
+import timewarp { Limits, Pair, Price, absolute_difference, align, squared_difference }
+import ./helpers { phase_distance, ramp, typical }
 
 const late: List<F64> = [0, 0, 1, 0, 0]
 const early: List<F64> = [0, 1, 0, 0, 0]
@@ -72,6 +72,13 @@ test "the suggestion is 40 times the lower median of the distances above 0" {
 test "with no distance above 0, the suggestion is 0" {
   expect suggested(long, long) == 0.0
   expect suggested([], []) == 0.0
+}
+
+test "with no noise, one difference is taken for the noise, and sets the suggestion" {
+  var bumped = ramp(20)
+  bumped[7] += 3.0
+  expect suggested(ramp(20), bumped) == 120.0
+  expect align(ramp(20), bumped, squared_difference).suggested_price() == 360.0
 }
 
 test "a suggestion that's too large to hold is the largest price" {

@@ -1,6 +1,6 @@
 // The average has each of the recordings' peaks, whole and in its place, and no others.
 import random
-import timewarp { Limits, Price, align, arithmetic_mean }
+import timewarp { Effort, Limits, Price, align, arithmetic_mean }
 import ../helpers { Difference, Peak, expect_near, expect_typical, typical, with_peaks }
 
 test "peaks at different times average to one peak" {
@@ -153,6 +153,31 @@ test "peaks in the same places stay there if it's the price that pairs each with
   options = Options { price: 4.0 }
   expect options.pairs_peaks(22, drawn[0], drawn[1])
   options.expect_median_peaks(22, drawn)
+}
+
+test "peaks that can be read both ways stay in place, if the series are paired sample by sample" {
+  series: List<List<F64>> = [[0, 1, 0, 0, 10, 0, 0], [0, 10, 0, 0, 1, 0, 0]]
+  expect_typical(series, [0, 5.5, 0, 0, 5.5, 0, 0], price: 100.0)
+  expect_typical(series, [0, 5.5, 0, 0, 5.5, 0, 0], Limits { max_stretch: 2 })
+
+  // With nothing to keep them in step, the tall peak is taken to have moved.
+  expect_typical(series, [0.125, 10, 0, 0, 0.5, 0, 0])
+}
+
+test "a peak is blurred if it isn't worth reaching from any start" {
+  var series: List<List<F64>> = [[0, 0, 4, 0, 0, 0], [0, 0, 0, 6, 0, 0]]
+  if each(false, true) { series.reverse() }
+  expect_near(typical(series, price: 3.0, difference: :absolute), [0, 0, 5, 0, 0, 0])
+  expect_near(typical(series, price: 4.0, difference: :absolute), [0, 0, 2, 3, 0, 0])
+}
+
+test "a peak that only the median can reach needs some drift, and three starts" {
+  series = [1, 3, 5].map(at => with_peaks(7, [Peak { at, height: 9 }]))
+  expect_near(typical(series, Limits { max_drift: 0 }), [0, 3, 0, 3, 0, 3, 0])
+
+  limits = Limits { max_drift: 2 }
+  expect_near(typical(series, limits, Effort { max_starts: 3 }), [0, 0, 0, 9, 0, 0, 0])
+  expect_near(typical(series, limits, Effort { max_starts: 2 }), [0, 6, 0, 0, 0, 3, 0])
 }
 
 // 100 recordings have the common peaks. All but the first eight have one more, from 19 to 41.

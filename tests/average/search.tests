@@ -129,6 +129,19 @@ test "it says why there's no average" {
   expect "{timewarp.AverageError.cannot_align(1, :too_long)}".starts_with("can't align series 1")
 }
 
+fn failure_message(series: [List<F64>], limits: Limits = Limits {}) -> Text? {
+  _ = typical(series, limits) catch e { return "{e}" }
+  none
+}
+
+test "its messages say what's wrong with the series" {
+  expect failure_message([]) == "there are no series to average"
+  expect failure_message([[1], [1, 2, 3, 4, 5]], Limits { max_stretch: 2 })
+    == "no series could be paired with all of these within the limits"
+  expect failure_message([[1, 2], [1, 2], [1, F64.nan(), 3]])
+    == "sample 1 of series 2 has no valid distance from itself"
+}
+
 test "if every start is ruled out, it names the series that's in the way" {
   var series = List.filled(3, List.filled(1, 0.0))
   odd = each(0..=3)
