@@ -83,16 +83,7 @@ spec fn is_true_across(first: Stretch, last: Stretch, change: PaceChange) -> Boo
   }
 }
 
-// Among the first `count` stretches, no brief gap could be bridged.
-spec fn leaves_no_gap(stretches: [Stretch], count: Int, max_gap: Int, change: PaceChange) -> Bool {
-  count <= stretches.size and every at in 2..count {
-    if is_brief_gap(stretches[at - 2], stretches[at - 1], stretches[at], max_gap) {
-      not is_true_across(stretches[at - 2], stretches[at], change)
-    }
-  }
-}
-
-// Nor could several in a row be bridged at once.
+// No brief gap could be bridged, by itself or with several in a row.
 spec fn leaves_no_run(stretches: [Stretch], max_gap: Int, change: PaceChange) -> Bool {
   every last in 0..stretches.size {
     every first in 0..last {
@@ -123,17 +114,6 @@ spec fn bridges(stretch: Stretch, pieces: [Stretch], start: Int, end: Int, max_g
       pieces[at].verdict == stretch.verdict
         or is_brief_gap(pieces[at - 1], pieces[at], pieces[at + 1], max_gap)
     }
-}
-
-// It has their samples, and the largest of their distances.
-spec fn spans(stretch: Stretch, parts: [Stretch], start: Int, end: Int) -> Bool {
-  0 <= start < end <= parts.size
-    and stretch.first.start == parts[start].first.start
-    and stretch.second.start == parts[start].second.start
-    and stretch.first.end == parts[end - 1].first.end
-    and stretch.second.end == parts[end - 1].second.end
-    and (every at in start..end { parts[at].max_distance <= stretch.max_distance })
-    and any at in start..end { parts[at].max_distance == stretch.max_distance }
 }
 
 spec fn is_bridged(stretch: Stretch, pieces: [Stretch], max_gap: Int) -> Bool {

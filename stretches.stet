@@ -1,4 +1,13 @@
 // Divides an alignment into stretches that differ in pace, in value or not at all.
+//
+// That takes three steps. Each gives a list of `Stretch` that covers both series, and each of the
+// later two only joins neighbors in the list before it.
+// 1. A *block* is a shortest part of the pairing that keeps each sample with all its partners. It's
+//    judged by value alone, so it's `alike` or `different`, and its neighbor may be the same.
+// 2. A *piece* is a run of blocks that's judged by pace as well (pace.stet). Neighboring pieces
+//    have different verdicts.
+// 3. A *stretch* is what the caller gets. It's one piece, or several that are joined across brief
+//    gaps (gaps.stet). With a `max_gap` of 0, the stretches are the pieces.
 
 part of timewarp
 
@@ -53,7 +62,6 @@ pub fn Alignment.stretches(
   // Only brief gaps are bridged, and one only stays where the joined verdict wouldn't be true.
   claim if max_gap == 0 { identical(result, @pieces(tolerance, change)) }
   claim every stretch in result { is_bridged(stretch, @pieces(tolerance, change), max_gap) }
-  claim leaves_no_gap(result, result.size, max_gap, change)
   claim leaves_no_run(result, max_gap, change)
   claim keeps_verdicts(result, @pieces(tolerance, change))
 
@@ -71,35 +79,34 @@ pub fn Alignment.stretches(
   stretches
 }
 
-// The stretches as they are before any gap is bridged.
+// Joins the blocks into pieces.
 fn Alignment.pieces(self, tolerance: Tolerance, change: PaceChange) -> List<Stretch> {
   claim are_pieces(result, self, tolerance, change)
 
   blocks = @blocks(tolerance)
-  var stretches = List<Stretch>(), next: Size = 0
+  var pieces = List<Stretch>(), next: Size = 0
   while next < blocks.size {
-    // Each pass ends with a finding, so an alike stretch is never joined to another.
-    invariant stands_for(stretches, blocks, next, change) and not ends_alike(stretches)
+    // Each pass ends with a finding, so an alike piece is never joined to another.
+    invariant stands_for(pieces, blocks, next, change) and not ends_alike(pieces)
     decreases blocks.size - next
 
     found = next_finding(blocks, next, change) else {
-      push_remainder(edit stretches, blocks, next, blocks.size, change)
+      push_remainder(edit pieces, blocks, next, blocks.size, change)
       break
     }
 
-    push_remainder(edit stretches, blocks, next, found.start, change)
-    push_finding(edit stretches, blocks, found, proof_only(change))
+    push_remainder(edit pieces, blocks, next, found.start, change)
+    push_finding(edit pieces, blocks, found, proof_only(change))
     next = found.end
   }
 
-  proof stretches_are_true(stretches, blocks, self, tolerance)
-  proof alike_stretches_are_steady(stretches, blocks, self, tolerance, change)
-  proof cover_is_in_order(stretches, pairing.rows_of(@pairs), pairing.columns_of(@pairs))
-  stretches
+  proof pieces_are_true(pieces, blocks, self, tolerance)
+  proof alike_pieces_are_steady(pieces, blocks, self, tolerance, change)
+  proof cover_is_in_order(pieces, pairing.rows_of(@pairs), pairing.columns_of(@pairs))
+  pieces
 }
 
-// Cuts the pairing wherever both series move on, which gives the shortest stretches that share no
-// sample. They're judged by value alone.
+// Cuts the pairing into blocks, wherever both series move on.
 fn Alignment.blocks(self, tolerance: Tolerance) -> List<Stretch> {
   claim are_blocks(result, self, tolerance, @pairs.size)
 
@@ -131,31 +138,31 @@ fn Alignment.blocks(self, tolerance: Tolerance) -> List<Stretch> {
 // Adds the blocks that lie between two findings. They're alike, apart from any faint changes of
 // pace.
 fn push_remainder(
-  edit stretches: List<Stretch>,
+  edit pieces: List<Stretch>,
   blocks: [Stretch],
   start: Size,
   end: Size,
   change: PaceChange,
 ) {
   proved require is_chain(blocks) and start <= end <= blocks.size
-  proved require stands_for(stretches, blocks, start, change) and not ends_alike(stretches)
+  proved require stands_for(pieces, blocks, start, change) and not ends_alike(pieces)
   proved require every at in start..end { blocks[at].verdict != :different }
-  claim stands_for(stretches, blocks, end, change)
+  claim stands_for(pieces, blocks, end, change)
 
   var next = start
   while faint_change(blocks, next, end, change) is some(found) {
     decreases end - next
 
-    push_alike(edit stretches, blocks, next, found.start, proof_only(change))
-    push_finding(edit stretches, blocks, found, proof_only(change))
+    push_alike(edit pieces, blocks, next, found.start, proof_only(change))
+    push_finding(edit pieces, blocks, found, proof_only(change))
     next = found.end
   }
 
-  push_alike(edit stretches, blocks, next, end, proof_only(change))
+  push_alike(edit pieces, blocks, next, end, proof_only(change))
 }
 
 fn push_alike(
-  edit stretches: List<Stretch>,
+  edit pieces: List<Stretch>,
   blocks: [Stretch],
   start: Size,
   end: Size,
@@ -163,42 +170,42 @@ fn push_alike(
 ) {
   proved require is_steady(blocks, start, end, change)
   proved require is_chain(blocks) and start <= end <= blocks.size
-  proved require stands_for(stretches, blocks, start, change) and not ends_alike(stretches)
+  proved require stands_for(pieces, blocks, start, change) and not ends_alike(pieces)
   proved require every at in start..end { blocks[at].verdict != :different }
-  claim stands_for(stretches, blocks, end, change)
+  claim stands_for(pieces, blocks, end, change)
 
   if start == end { return }
   next = joined(blocks, start, end, :alike)
   proof lags_match_lengths(blocks[start], blocks[end - 1], change)
   prove has_true_pace(next, change)
   prove is_steady_inside(next, blocks, change)
-  stretches.push(next)
+  pieces.push(next)
 }
 
 fn push_finding(
-  edit stretches: List<Stretch>,
+  edit pieces: List<Stretch>,
   blocks: [Stretch],
   found: Finding,
   change: ProofOnly<PaceChange>,
 ) {
   proved require is_chain(blocks) and is_true(found, blocks, change)
-  proved require stands_for(stretches, blocks, found.start, change)
-  claim stands_for(stretches, blocks, found.end, change) and not ends_alike(stretches)
+  proved require stands_for(pieces, blocks, found.start, change)
+  claim stands_for(pieces, blocks, found.end, change) and not ends_alike(pieces)
 
   next = joined(blocks, found.start, found.end, found.verdict)
   prove has_true_pace(next, change)
-  if edit stretches.last() is some(last) and last.verdict == next.verdict {
+  if edit pieces.last() is some(last) and last.verdict == next.verdict {
     spec earlier = last
     last.absorb(next)
     proof neighbors_join(earlier, next, last, blocks, found.start, found.end)
     prove has_true_pace(earlier, change)
     prove has_true_pace(last, change)
   } else {
-    stretches.push(next)
+    pieces.push(next)
   }
 }
 
-// Makes one stretch of the blocks from start up to end.
+// Makes one piece of the blocks from start up to end.
 fn joined(blocks: [Stretch], start: Size, end: Size, verdict: Verdict) -> Stretch {
   require start < end <= blocks.size
   proved require is_chain(blocks)
@@ -208,10 +215,10 @@ fn joined(blocks: [Stretch], start: Size, end: Size, verdict: Verdict) -> Stretc
 
   claim result.verdict == verdict and joins(result, blocks, start, end)
 
-  var stretch = Stretch { ..blocks[start], verdict }
-  for at in start + 1..end { stretch.absorb(blocks[at]) }
+  var piece = Stretch { ..blocks[start], verdict }
+  for at in start + 1..end { piece.absorb(blocks[at]) }
 
-  stretch
+  piece
 }
 
 // Extends a stretch to the end of a later one.
@@ -240,6 +247,18 @@ spec fn covers(stretches: [Stretch], rows: Int, columns: Int) -> Bool {
       stretches[at].first.start == stretches[at - 1].first.end
         and stretches[at].second.start == stretches[at - 1].second.end
     }
+}
+
+// The stretch has the samples of the parts from start up to end, and the largest of their
+// distances. The parts are blocks or pieces.
+spec fn spans(stretch: Stretch, parts: [Stretch], start: Int, end: Int) -> Bool {
+  0 <= start < end <= parts.size
+    and stretch.first.start == parts[start].first.start
+    and stretch.second.start == parts[start].second.start
+    and stretch.first.end == parts[end - 1].first.end
+    and stretch.second.end == parts[end - 1].second.end
+    and (every at in start..end { parts[at].max_distance <= stretch.max_distance })
+    and any at in start..end { parts[at].max_distance == stretch.max_distance }
 }
 
 spec fn flags(stretch: Stretch, pair: Pair) -> Bool {

@@ -2,41 +2,6 @@
 
 part of timewarp
 
-// Each verdict on pace is true, and differs from the one before.
-spec fn are_judged(stretches: [Stretch], change: PaceChange) -> Bool {
-  (every stretch in stretches { has_true_pace(stretch, change) })
-    and every at in 1..stretches.size { stretches[at - 1].verdict != stretches[at].verdict }
-}
-
-// Each stretch is true of the values that it has, and none that's alike hides a change of pace.
-spec fn are_summaries(
-  stretches: [Stretch],
-  alignment: Alignment,
-  tolerance: F64,
-  change: PaceChange,
-) -> Bool {
-  pairs = alignment.pairs
-  (every stretch in stretches { is_summary(stretch, pairs, alignment.distances, pairs.size) })
-    and (every stretch in stretches {
-      (stretch.verdict == :different) == (stretch.max_distance > tolerance)
-    })
-    and every stretch in stretches {
-      if stretch.verdict == :alike { hides_no_change(stretch, pairs, change) }
-    }
-}
-
-spec fn are_pieces(
-  pieces: [Stretch],
-  alignment: Alignment,
-  tolerance: F64,
-  change: PaceChange,
-) -> Bool {
-  is_chain(pieces)
-    and covers(pieces, pairing.rows_of(alignment.pairs), pairing.columns_of(alignment.pairs))
-    and are_judged(pieces, change)
-    and are_summaries(pieces, alignment, tolerance, change)
-}
-
 // The stretches are made of the first `count` pieces.
 spec fn stands_for_pieces(
   stretches: [Stretch],
@@ -54,6 +19,15 @@ spec fn stands_for_pieces(
     }
 }
 
+// Among the first `count` stretches, no brief gap could be bridged.
+spec fn leaves_no_gap(stretches: [Stretch], count: Int, max_gap: Int, change: PaceChange) -> Bool {
+  count <= stretches.size and every at in 2..count {
+    if is_brief_gap(stretches[at - 2], stretches[at - 1], stretches[at], max_gap) {
+      not is_true_across(stretches[at - 2], stretches[at], change)
+    }
+  }
+}
+
 spec fn touches(left: Stretch, right: Stretch) -> Bool {
   left.first.end == right.first.start and left.second.end == right.second.start
 }
@@ -68,22 +42,6 @@ spec fn is_made_of(whole: Stretch, before: Stretch, gap: Stretch, after: Stretch
       whole.max_distance,
       max(max(before.max_distance, gap.max_distance), after.max_distance),
     )
-}
-
-proof fn cover_is_in_order(stretches: [Stretch], rows: Int, columns: Int) {
-  require covers(stretches, rows, columns)
-  claim every later in 0..stretches.size {
-    every earlier in 0..later {
-      stretches[earlier].first.end <= stretches[later].first.start
-        and stretches[earlier].second.end <= stretches[later].second.start
-    }
-  }
-
-  decreases stretches.size
-
-  if stretches.last() is some(last) {
-    cover_is_in_order(stretches[..stretches.size - 1], last.first.start, last.second.start)
-  }
 }
 
 proof fn piece_is_bridged(pieces: [Stretch], at: Int, max_gap: Int) {

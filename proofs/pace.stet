@@ -1,5 +1,5 @@
 // What the search for changes of pace keeps track of, and the proof that it leaves none inside an
-// alike stretch. Nothing here is compiled.
+// alike piece. Nothing here is compiled.
 
 part of timewarp
 
@@ -101,8 +101,8 @@ proof fn run_is_steady(
   prove not is_change(blocks[opening], blocks[following - 1], change)
 }
 
-proof fn alike_stretches_are_steady(
-  stretches: [Stretch],
+proof fn alike_pieces_are_steady(
+  pieces: [Stretch],
   blocks: [Stretch],
   alignment: Alignment,
   tolerance: F64,
@@ -111,18 +111,18 @@ proof fn alike_stretches_are_steady(
   spec pairs = alignment.pairs
 
   require are_blocks(blocks, alignment, tolerance, pairs.size)
-  require stands_for(stretches, blocks, blocks.size, change)
+  require stands_for(pieces, blocks, blocks.size, change)
 
-  claim every stretch in stretches {
-    if stretch.verdict == :alike { hides_no_change(stretch, pairs, change) }
+  claim every piece in pieces {
+    if piece.verdict == :alike { hides_no_change(piece, pairs, change) }
   }
 
-  prove every stretch in stretches {
+  prove every piece in pieces {
     every last in 0..pairs.size {
       every first in 0..=last {
-        if stretch.verdict == :alike
-            and is_inside(stretch.first, pairs[first].first)
-            and is_inside(stretch.first, pairs[last].first)
+        if piece.verdict == :alike
+            and is_inside(piece.first, pairs[first].first)
+            and is_inside(piece.first, pairs[last].first)
             and can_cut(pairs, first)
             and can_cut(pairs, last + 1) {
           not change.is_met_either_way(
@@ -133,6 +133,6 @@ proof fn alike_stretches_are_steady(
       }
     }
   } by {
-    run_is_steady(stretch, blocks, alignment, tolerance, change, first, last)
+    run_is_steady(piece, blocks, alignment, tolerance, change, first, last)
   }
 }

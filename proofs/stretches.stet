@@ -1,5 +1,5 @@
-// What's known of the blocks and of the stretches that are made from them, and the proof that this
-// makes each stretch true of the pairs. Nothing here is compiled.
+// What's known of the blocks and of the pieces that are made from them, and the proof that this
+// makes each piece true of the pairs. Nothing here is compiled.
 
 part of timewarp
 
@@ -114,25 +114,55 @@ spec fn is_true(found: Finding, blocks: [Stretch], change: PaceChange) -> Bool {
     }
 }
 
-// The stretches are made of the first `count` blocks.
-spec fn stands_for(
-  stretches: [Stretch],
-  blocks: [Stretch],
-  count: Int,
-  change: PaceChange,
-) -> Bool {
+// The pieces are made of the first `count` blocks.
+spec fn stands_for(pieces: [Stretch], blocks: [Stretch], count: Int, change: PaceChange) -> Bool {
   0 <= count <= blocks.size
-    and covers(stretches, rows_in(blocks, count), columns_in(blocks, count))
-    and (every stretch in stretches { is_joined(stretch, blocks) })
-    and (every stretch in stretches { has_true_pace(stretch, change) })
-    and (every stretch in stretches {
-      if stretch.verdict == :alike { is_steady_inside(stretch, blocks, change) }
+    and covers(pieces, rows_in(blocks, count), columns_in(blocks, count))
+    and (every piece in pieces { is_joined(piece, blocks) })
+    and (every piece in pieces { has_true_pace(piece, change) })
+    and (every piece in pieces {
+      if piece.verdict == :alike { is_steady_inside(piece, blocks, change) }
     })
+    and every at in 1..pieces.size { pieces[at - 1].verdict != pieces[at].verdict }
+}
+
+spec fn ends_alike(pieces: [Stretch]) -> Bool {
+  pieces.last() is some(last) and last.verdict == :alike
+}
+
+// Each verdict on pace is true, and differs from the one before.
+spec fn are_judged(stretches: [Stretch], change: PaceChange) -> Bool {
+  (every stretch in stretches { has_true_pace(stretch, change) })
     and every at in 1..stretches.size { stretches[at - 1].verdict != stretches[at].verdict }
 }
 
-spec fn ends_alike(stretches: [Stretch]) -> Bool {
-  stretches.last() is some(last) and last.verdict == :alike
+// Each stretch is true of the values that it has, and none that's alike hides a change of pace.
+spec fn are_summaries(
+  stretches: [Stretch],
+  alignment: Alignment,
+  tolerance: F64,
+  change: PaceChange,
+) -> Bool {
+  pairs = alignment.pairs
+  (every stretch in stretches { is_summary(stretch, pairs, alignment.distances, pairs.size) })
+    and (every stretch in stretches {
+      (stretch.verdict == :different) == (stretch.max_distance > tolerance)
+    })
+    and every stretch in stretches {
+      if stretch.verdict == :alike { hides_no_change(stretch, pairs, change) }
+    }
+}
+
+spec fn are_pieces(
+  pieces: [Stretch],
+  alignment: Alignment,
+  tolerance: F64,
+  change: PaceChange,
+) -> Bool {
+  is_chain(pieces)
+    and covers(pieces, pairing.rows_of(alignment.pairs), pairing.columns_of(alignment.pairs))
+    and are_judged(pieces, change)
+    and are_summaries(pieces, alignment, tolerance, change)
 }
 
 proof fn neighbors_join(
@@ -157,6 +187,22 @@ proof fn neighbors_join(
     }
   } by {
     prove stop == middle
+  }
+}
+
+proof fn cover_is_in_order(stretches: [Stretch], rows: Int, columns: Int) {
+  require covers(stretches, rows, columns)
+  claim every later in 0..stretches.size {
+    every earlier in 0..later {
+      stretches[earlier].first.end <= stretches[later].first.start
+        and stretches[earlier].second.end <= stretches[later].second.start
+    }
+  }
+
+  decreases stretches.size
+
+  if stretches.last() is some(last) {
+    cover_is_in_order(stretches[..stretches.size - 1], last.first.start, last.second.start)
   }
 }
 
@@ -201,8 +247,8 @@ proof fn joined_is_summary(
   }
 }
 
-proof fn stretches_are_true(
-  stretches: [Stretch],
+proof fn pieces_are_true(
+  pieces: [Stretch],
   blocks: [Stretch],
   alignment: Alignment,
   tolerance: F64,
@@ -211,23 +257,23 @@ proof fn stretches_are_true(
   spec distances = alignment.distances
 
   require are_blocks(blocks, alignment, tolerance, pairs.size)
-  require every stretch in stretches { is_joined(stretch, blocks) }
+  require every piece in pieces { is_joined(piece, blocks) }
 
-  claim every stretch in stretches {
-    is_summary(stretch, pairs, distances, pairs.size)
-      and (stretch.verdict == :different) == (stretch.max_distance > tolerance)
+  claim every piece in pieces {
+    is_summary(piece, pairs, distances, pairs.size)
+      and (piece.verdict == :different) == (piece.max_distance > tolerance)
   }
 
-  prove every stretch in stretches {
+  prove every piece in pieces {
     every start in 0..blocks.size {
       every end in 1..=blocks.size {
-        if joins(stretch, blocks, start, end) {
-          is_summary(stretch, pairs, distances, pairs.size)
-            and (stretch.verdict == :different) == (stretch.max_distance > tolerance)
+        if joins(piece, blocks, start, end) {
+          is_summary(piece, pairs, distances, pairs.size)
+            and (piece.verdict == :different) == (piece.max_distance > tolerance)
         }
       }
     }
   } by {
-    joined_is_summary(stretch, blocks, start, end, alignment)
+    joined_is_summary(piece, blocks, start, end, alignment)
   }
 }
