@@ -78,7 +78,7 @@ pub fn average<T: Owned + Copy>(
   if series.is_empty() { fail :no_series }
   if series.all(samples => samples.is_empty()) {
     prove fits(List<Pair>(), 0, 0, limits)
-    spec partners = series.map(_ => List<Partners>())
+    spec partners = series.map(_ => List<Span>())
     prove every index, own in partners { are_partners(own, series[index].size, limits) }
     return []
   }
@@ -230,11 +230,6 @@ fn resampled<T: Owned + Copy>(samples: [T], length: Length) -> List<T> {
   List.filled_by(length, at => samples[at * samples.size / length])
 }
 
-type Position = Int where 0 <= it < limits.max_samples
-
-// The first and the last of the samples that one sample is paired with.
-data Partners { first: Position, last: Position }
-
 // A guess at the average, and what came of aligning it with all the series.
 data Guess<T: Owned> {
   samples: List<T>,
@@ -242,7 +237,7 @@ data Guess<T: Owned> {
 
   // The total of its alignment with each series.
   totals: List<F64>,
-  timing: List<Partners>,
+  timing: List<Slot>,
   total_shift: i128,
 
   // Whether it was paired with every series sample by sample.
@@ -345,7 +340,7 @@ fn assess<T: Owned + Copy>(
       and reason != :too_long
   }
 
-  var partners = List<List<Partners>>(), totals = List<F64>(), cost = 0.0, is_in_step = true
+  var partners = List<List<Span>>(), totals = List<F64>(), cost = 0.0, is_in_step = true
   for index, other in series {
     invariant partners.size == index and totals.size == index
     invariant every done, own in partners {
@@ -361,7 +356,7 @@ fn assess<T: Owned + Copy>(
     cost += alignment.cost
     totals.push(alignment.total)
     if alignment.lingering_steps() > 0 { is_in_step = false }
-    partners.push(alignment.partners())
+    partners.push(alignment.partner_spans())
   }
 
   refined = List.filled_by(samples.size, at => mean_of_means(at, partners, series, mean))
@@ -378,21 +373,21 @@ fn assess<T: Owned + Copy>(
   }
 }
 
-// The partners of each sample of the first series.
-fn Alignment.partners(self) -> List<Partners> {
+// For each sample of the first series, the span of the second that it's paired with.
+fn Alignment.partner_spans(self) -> List<Span> {
   claim result.size == pairing.rows_of(@pairs) and lists(result, @pairs)
-  claim every own in result { own.first <= own.last < pairing.columns_of(@pairs) }
+  claim every own in result { own.start < own.end <= pairing.columns_of(@pairs) }
 
-  var partners = List<Partners>()
+  var partners = List<Span>()
   for at, pair in @pairs {
     invariant partners.size == pairing.rows_of(@pairs[..at]) and lists(partners, @pairs[..at])
-    invariant every own in partners { own.first <= own.last < pairing.columns_of(@pairs[..at]) }
-    invariant at == 0 or partners[partners.size - 1].last == @pairs[at - 1].second
+    invariant every own in partners { own.start < own.end <= pairing.columns_of(@pairs[..at]) }
+    invariant at == 0 or partners[partners.size - 1].end == @pairs[at - 1].second + 1
 
     if pair.first < partners.size {
-      partners[pair.first].last = pair.second
+      partners[pair.first].end = pair.second + 1
     } else {
-      partners.push(Partners { first: pair.second, last: pair.second })
+      partners.push(Span { start: pair.second, end: pair.second + 1 })
     }
   }
 
@@ -402,33 +397,33 @@ fn Alignment.partners(self) -> List<Partners> {
 // Each series gives one value, however many of its samples are paired with this one.
 fn mean_of_means<T: Owned + Copy>(
   at: Size,
-  partners: [List<Partners>],
+  partners: [List<Span>],
   series: [List<T>],
   mean: pure fn([T]) -> T,
 ) -> T {
   proved require not series.is_empty() and partners.size == series.size
   proved require every index, own in partners {
-    at < own.size and own[at].first <= own[at].last < series[index].size
+    at < own.size and own[at].start < own[at].end <= series[index].size
   }
 
   claim is_mean_of_means(result, at, partners, series, mean)
 
   mean(List.filled_by(series.size, index => {
     own = partners[index][at]
-    mean(series[index][own.first..own.last + 1])
+    mean(series[index][own.start..own.end])
   }))
 }
 
 // For each sample of a refined guess, the sum of its distances from those that went into it.
 fn spreads<T: Owned + Copy>(
   refined: [T],
-  partners: [List<Partners>],
+  partners: [List<Span>],
   series: [List<T>],
   distance: pure fn(T, T) -> F64,
 ) -> List<F64> {
   proved require partners.size == series.size
   proved require every index, own in partners {
-    own.size == refined.size and every it in own { it.first <= it.last < series[index].size }
+    own.size == refined.size and every it in own { it.start < it.end <= series[index].size }
   }
 
   claim result.size == refined.size
@@ -436,8 +431,8 @@ fn spreads<T: Owned + Copy>(
   var sums = List.filled(refined.size, 0.0)
   for index, own in partners {
     for at, sample in refined {
-      for partner in series[index][own[at].first..own[at].last + 1] {
-        sums[at] += distance(sample, partner)
+      for paired in series[index][own[at].start..own[at].end] {
+        sums[at] += distance(sample, paired)
       }
     }
   }
@@ -471,7 +466,7 @@ spec fn is_average<T: Owned + Copy>(
   mean: pure fn([T]) -> T,
   limits: Limits,
 ) -> Bool {
-  any partners: List<List<Partners>> {
+  any partners: List<List<Span>> {
     partners.size == series.size
       and (every index, own in partners {
         own.size == typical.size and are_partners(own, series[index].size, limits)
@@ -483,7 +478,7 @@ spec fn is_average<T: Owned + Copy>(
 spec fn is_mean_of_means<T: Owned + Copy>(
   sample: T,
   at: Int,
-  partners: [List<Partners>],
+  partners: [List<Span>],
   series: [List<T>],
   mean: pure fn([T]) -> T,
 ) -> Bool {
@@ -493,24 +488,24 @@ spec fn is_mean_of_means<T: Owned + Copy>(
       and identical(sample, mean(values))
       and every index, value in values {
         partners.get(index)?.get(at) is some(own)
-          and own.first <= own.last < series[index].size
-          and identical(value, mean(series[index][own.first..own.last + 1]))
+          and own.start < own.end <= series[index].size
+          and identical(value, mean(series[index][own.start..own.end]))
       }
   }
 }
 
 // By some pairing that fits the limits, these are all the partners that each sample has in a series
 // of this length.
-spec fn are_partners(partners: [Partners], length: Int, limits: Limits) -> Bool {
-  (every own in partners { own.first <= own.last < length }) and any pairs: List<Pair> {
+spec fn are_partners(partners: [Span], length: Int, limits: Limits) -> Bool {
+  (every own in partners { own.start < own.end <= length }) and any pairs: List<Pair> {
     fits(pairs, partners.size, length, limits) and lists(partners, pairs)
   }
 }
 
-spec fn lists(partners: [Partners], pairs: [Pair]) -> Bool {
+spec fn lists(partners: [Span], pairs: [Pair]) -> Bool {
   every at, own in partners {
     every position: Size {
-      pairs.has(Pair { first: at, second: position }) == (own.first <= position <= own.last)
+      pairs.has(Pair { first: at, second: position }) == (own.start <= position < own.end)
     }
   }
 }

@@ -87,8 +87,8 @@ spec fn has_partners(pairs: [Pair], is_in_first: Bool, marker: Int, low: Int, hi
   (any pair in pairs { sides(pair, is_in_first) == (marker, low) })
     and (any pair in pairs { sides(pair, is_in_first) == (marker, high) })
     and every pair in pairs {
-      (position, partner) = sides(pair, is_in_first)
-      position != marker or low <= partner <= high
+      (here, there) = sides(pair, is_in_first)
+      here != marker or low <= there <= high
     }
 }
 

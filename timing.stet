@@ -2,6 +2,10 @@
 
 part of timewarp
 
+// The positions that one sample of a guess has at the median timing. Like a Span, it leaves out its
+// end. A timing is a slot for each sample.
+data Slot { start: SampleCount, end: Length }
+
 // Guesses at the median timing. The likeliest is first, unless that's in doubt, and then it's the
 // one whose alignments have the lowest total.
 data Retiming<T: Owned> { guesses: List<List<T>>, is_in_doubt: Bool = false }
@@ -33,11 +37,11 @@ fn retimed_guesses<T: Owned + Copy>(
 
   // The start may have left out a brief peak of its source, so that's used, unless it's very long.
   whole = resampled(series[source], min(series[source].size, 2 * duration(start.timing)))
-  var partners = List<List<Partners>>()
+  var partners = List<List<Span>>()
   for index, other in series {
     invariant partners.size == index
     invariant every done, own in partners {
-      own.size == whole.size and every it in own { it.first <= it.last < series[done].size }
+      own.size == whole.size and every it in own { it.start < it.end <= series[done].size }
     }
 
     wider = if index == source {
@@ -53,7 +57,7 @@ fn retimed_guesses<T: Owned + Copy>(
       return within_limits
     }
 
-    partners.push(alignment.partners())
+    partners.push(alignment.partner_spans())
   }
 
   refined = List.filled_by(whole.size, at => mean_of_means(at, partners, series, mean))
@@ -111,56 +115,61 @@ fn Guess.timing_error<T: Owned + Copy>(
 }
 
 // How far the samples of a guess would have to move to have this timing, added up.
-fn total_shift(timing: [Partners]) -> i128 {
+fn total_shift(timing: [Slot]) -> i128 {
   proved require 1 <= timing.size <= limits.max_samples
 
   var total: i128 = 0
-  for at, own in timing {
-    total += (own.first - rescaled(at, timing.size, duration(timing))).abs()
+  for at, slot in timing {
+    total += (slot.start - rescaled(at, timing.size, duration(timing))).abs()
   }
 
   total
 }
 
-// Where each sample of a guess is in the series: the medians of where its partners begin and end.
-fn median_timing(partners: [List<Partners>]) -> List<Partners> {
+// Where each sample of a guess is in the series: the medians of where its partners start and end.
+fn median_timing(partners: [List<Span>]) -> List<Slot> {
   proved require not partners.is_empty() and every own in partners { own.size == partners[0].size }
+  proved require every own in partners {
+    every span in own { span.start < span.end <= limits.max_samples }
+  }
+
   claim result.size == partners[0].size
 
-  var firsts: List<Position> = List.filled(partners.size, 0), lasts = copy firsts
-  var timing = List<Partners>()
+  var starts: List<SampleCount> = List.filled(partners.size, 0)
+  var ends: List<Length> = List.filled(partners.size, 1)
+  var timing = List<Slot>()
   for at in 0..partners[0].size {
     for index, own in partners {
-      firsts[index] = own[at].first
-      lasts[index] = own[at].last
+      starts[index] = own[at].start
+      ends[index] = own[at].end
     }
 
-    timing.push(Partners { first: median(edit firsts), last: median(edit lasts) })
+    timing.push(Slot { start: median(edit starts), end: median(edit ends) })
   }
 
   timing
 }
 
-// Sorts the positions, and returns the middle one, or the earlier of the middle two.
-fn median(edit positions: [Position]) -> Position {
-  proved require not positions.is_empty()
+// Sorts the values, and returns the middle one, or the lower of the middle two.
+fn median<N: Ordered + Plain>(edit values: [N]) -> N {
+  proved require not values.is_empty()
 
-  positions.sort()
-  positions[(positions.size - 1) / 2]
+  values.sort()
+  values[(values.size - 1) / 2]
 }
 
 // The length of a series that has this timing, which is the median length.
-fn duration(timing: [Partners]) -> Length {
+fn duration(timing: [Slot]) -> Length {
   proved require not timing.is_empty()
 
-  timing[timing.size - 1].last + 1
+  timing[timing.size - 1].end
 }
 
 // Moves each sample to its positions in the timing, once that's stretched evenly to the length.
 // Samples that meet are merged, since leaving one out could lose a brief peak.
 fn retimed<T: Owned + Copy>(
   samples: [T],
-  timing: [Partners],
+  timing: [Slot],
   length: Length,
   mean: pure fn([T]) -> T,
 ) -> List<T> {
@@ -171,14 +180,14 @@ fn retimed<T: Owned + Copy>(
   for at in 0..length {
     from = rescaled(at, length, duration(timing))
     to = rescaled(at + 1, length, duration(timing))
-    while timing[start].last < from {
+    while timing[start].end <= from {
       decreases samples.size - start
 
       start += 1
     }
 
     var end = start + 1
-    while end < samples.size and timing[end].first < max(to, from + 1) {
+    while end < samples.size and timing[end].start < max(to, from + 1) {
       decreases samples.size - end
 
       end += 1
