@@ -122,7 +122,7 @@ pub fn average<T: Owned + Copy>(
     if must_choose { untried.sort_by(index => lowest_totals[index]) }
     index = untried.remove(if must_choose { untried.size / 2 } else { 0 })
 
-    guess = resampled(series[index], length)
+    guess = with_length(series[index], length)
     start = assess(guess, series, distance, mean, limits, price, edit obstacles) else continue
     for other, edit lowest in lowest_totals { lowest = min(lowest, start.totals[other]) }
     starts.push((index, start))
@@ -224,7 +224,7 @@ fn typical_length(lengths: [SampleCount], limits: Limits) -> Length? {
 }
 
 // Stretches or shrinks a series evenly, by repeating or leaving out samples.
-fn resampled<T: Owned + Copy>(samples: [T], length: Length) -> List<T> {
+fn with_length<T: Owned + Copy>(samples: [T], length: Length) -> List<T> {
   require 1 <= samples.size <= limits.max_samples
 
   List.filled_by(length, at => samples[at * samples.size / length])

@@ -26,8 +26,10 @@ fn retimed_guesses<T: Owned + Copy>(
   proved require 1 <= start.samples.size < 1 << 31
   claim every guess in result.guesses { guess.size == start.samples.size }
 
-  near = retimed(start.refined, start.timing, start.samples.size, mean)
-  within_limits = Retiming<T> { guesses: if start.total_shift > 0 { [near] } else { [] } }
+  on_callers_terms = moved_to_timing(start.refined, start.timing, start.samples.size, mean)
+  within_limits = Retiming<T> {
+    guesses: if start.total_shift > 0 { [on_callers_terms] } else { [] },
+  }
 
   // The limits or the price may keep the start from reaching a moment in another series, though
   // the median timing reaches both. Looking further would take too long beside only a start or two.
@@ -36,7 +38,7 @@ fn retimed_guesses<T: Owned + Copy>(
   if not may_bind or effort.max_starts < 3 { return within_limits }
 
   // The start may have left out a brief peak of its source, so that's used, unless it's very long.
-  whole = resampled(series[source], min(series[source].size, 2 * duration(start.timing)))
+  whole = with_length(series[source], min(series[source].size, 2 * duration(start.timing)))
   var partners = List<List<Span>>()
   for index, other in series {
     invariant partners.size == index
@@ -61,15 +63,15 @@ fn retimed_guesses<T: Owned + Copy>(
   }
 
   refined = List.filled_by(whole.size, at => mean_of_means(at, partners, series, mean))
-  far = retimed(refined, median_timing(partners), start.samples.size, mean)
-  wider_spreads = resampled(spreads(refined, partners, series, distance), start.samples.size)
+  on_wider_terms = moved_to_timing(refined, median_timing(partners), start.samples.size, mean)
+  wider_spreads = with_length(spreads(refined, partners, series, distance), start.samples.size)
 
   // The wider pairings may have taken a peak for its neighbor, and then their guess seldom has the
   // lower total. Totals only settle a doubt, since they favor blurring what's out of reach.
   if only_gains(start.spreads, wider_spreads) {
-    Retiming { guesses: [far, near] }
+    Retiming { guesses: [on_wider_terms, on_callers_terms] }
   } else {
-    Retiming { guesses: [near, far], is_in_doubt: true }
+    Retiming { guesses: [on_callers_terms, on_wider_terms], is_in_doubt: true }
   }
 }
 
@@ -107,7 +109,7 @@ fn Guess.timing_error<T: Owned + Copy>(
   proved require 1 <= @samples.size < 1 << 31
 
   var error = 0.0
-  for at, sample in retimed(@samples, @timing, @samples.size, mean) {
+  for at, sample in moved_to_timing(@samples, @timing, @samples.size, mean) {
     error += distance(@samples[at], sample)
   }
 
@@ -120,7 +122,7 @@ fn total_shift(timing: [Slot]) -> i128 {
 
   var total: i128 = 0
   for at, slot in timing {
-    total += (slot.start - rescaled(at, timing.size, duration(timing))).abs()
+    total += (slot.start - scaled_position(at, timing.size, duration(timing))).abs()
   }
 
   total
@@ -167,7 +169,7 @@ fn duration(timing: [Slot]) -> Length {
 
 // Moves each sample to its positions in the timing, once that's stretched evenly to the length.
 // Samples that meet are merged, since leaving one out could lose a brief peak.
-fn retimed<T: Owned + Copy>(
+fn moved_to_timing<T: Owned + Copy>(
   samples: [T],
   timing: [Slot],
   length: Length,
@@ -178,8 +180,8 @@ fn retimed<T: Owned + Copy>(
 
   var moved = List<T>(), start = 0
   for at in 0..length {
-    from = rescaled(at, length, duration(timing))
-    to = rescaled(at + 1, length, duration(timing))
+    from = scaled_position(at, length, duration(timing))
+    to = scaled_position(at + 1, length, duration(timing))
     while timing[start].end <= from {
       decreases samples.size - start
 
@@ -201,7 +203,7 @@ fn retimed<T: Owned + Copy>(
 
 // Where a position falls when its series is stretched evenly from one length to another. It's
 // rounded so that a boundary moves to the nearest sample, whichever length is the greater.
-fn rescaled(at: Size, length: Length, new_length: Length) -> Int {
+fn scaled_position(at: Size, length: Length, new_length: Length) -> Int {
   proved require at <= length
   claim at == length or result < new_length
 
