@@ -100,16 +100,17 @@ pub fn average<T: Owned + Copy>(
     }
   }
 
+  var averaging = Averaging { series, limits, effort, price, length }
   var untried = List.filled_by(series.size, index => index)
   untried.sort_by(index => (series[index].size - length).abs())
 
   // The lowest total that each series has had with a start.
   var lowest_totals = List.filled(series.size, F64.infinity())
-  var starts = List<(Size, Guess<T>)>(), obstacles = List<Size>()
+  var starts = List<(Size, Guess<T>)>()
   for tried in 0..min(effort.max_starts, series.size) {
     invariant untried.size == series.size - tried
       and every index in untried { 0 <= index < series.size }
-    invariant starts.size + obstacles.size >= tried
+    invariant starts.size + averaging.obstacles.size >= tried
     invariant every (source, start) in starts {
       source < series.size
         and start.samples.size == length
@@ -123,7 +124,7 @@ pub fn average<T: Owned + Copy>(
     index = untried.remove(if must_choose { untried.size / 2 } else { 0 })
 
     guess = with_length(series[index], length)
-    start = assess(guess, series, distance, mean, limits, price, edit obstacles) else continue
+    start = averaging.assess(guess, distance, mean) else continue
     for other, edit lowest in lowest_totals { lowest = min(lowest, start.totals[other]) }
     starts.push((index, start))
   }
@@ -134,29 +135,20 @@ pub fn average<T: Owned + Copy>(
   starts.sort_by(((_, start)) => (start.spreads.sum(), start.total_shift))
   fallbacks = starts.map(((_, start)) => start).sorted_by(start => start.total_shift)
   for tried, (index, start) in starts {
-    invariant not obstacles.is_empty() or tried == 0 and not starts.is_empty()
+    invariant not averaging.obstacles.is_empty() or tried == 0 and not starts.is_empty()
 
     // A moment that's elsewhere in some series, and is worth reaching, makes some start linger. If
     // none does, looking further could only take one peak for another.
     retiming = if starts.all(((_, it)) => it.is_in_step) {
       Retiming<T> { guesses: [] }
     } else {
-      retimed_guesses(start, index, series, distance, mean, limits, effort, price)
+      averaging.retimed_guesses(start, index, distance, mean)
     }
 
     // The first round is always kept, or the answer could be just one of the series.
-    var best = first_round(
-      retiming,
-      fallbacks[tried],
-      series,
-      distance,
-      mean,
-      limits,
-      price,
-      edit obstacles,
-    ) else continue
+    var best = averaging.first_round(retiming, fallbacks[tried], distance, mean) else continue
     for _ in 1..effort.max_rounds {
-      next = assess(best.refined, series, distance, mean, limits, price, edit obstacles) else break
+      next = averaging.assess(best.refined, distance, mean) else break
       if next.cost >= best.cost { break }
 
       // Blurring a peak saves the price of reaching it, so the rounds could wear it away.
@@ -171,6 +163,7 @@ pub fn average<T: Owned + Copy>(
   }
 
   // A guess made from an odd series is ruled out by a good one, so the commonest is named.
+  obstacles = averaging.obstacles
   commonest = obstacles.max_by(index => obstacles.count(other => other == index))
   fail :cannot_align(commonest else panic("a guess was ruled out"), :infinite_total)
 }
@@ -230,214 +223,34 @@ fn with_length<T: Owned + Copy>(samples: [T], length: Length) -> List<T> {
   List.filled_by(length, at => samples[at * samples.size / length])
 }
 
-// A guess at the average, and what came of aligning it with all the series.
-data Guess<T: Owned> {
-  samples: List<T>,
-  cost: F64,
-
-  // The total of its alignment with each series.
-  totals: List<F64>,
-  timing: List<Slot>,
-  total_shift: i128,
-
-  // Whether it was paired with every series sample by sample.
-  is_in_step: Bool,
-
-  // The guess that follows it.
-  refined: List<T>,
-
-  // How far the partners of each sample are from their mean.
-  spreads: List<F64>,
-}
-  where timing.size == samples.size
-    and refined.size == samples.size
-    and spreads.size == samples.size
-
 // Refines the likeliest of the guesses that isn't ruled out, or else the fallback. Returns none if
 // that's ruled out too.
-fn first_round<T: Owned + Copy>(
+fn Averaging.first_round<T: Owned + Copy>(
+  edit self,
   retiming: Retiming<T>,
   fallback: Guess<T>,
-  series: [List<T>],
   distance: pure fn(T, T) -> F64,
   mean: pure fn([T]) -> T,
-  limits: Limits,
-  price: Price,
-  edit obstacles: List<Size>,
 ) -> Guess<T>? fails AverageError {
-  spec length = fallback.samples.size
-  proved require not series.is_empty() and 1 <= length < 1 << 31
-  proved require every other in series {
-    other.size < 1 << 31 and can_pair(length, other.size, limits)
-  }
-
-  proved require every guess in retiming.guesses { guess.size == length }
-  proved require is_average(fallback.refined, series, mean, limits)
-  claim if succeeds and result is some(first) {
-    first.samples.size == length
-      and is_average(first.samples, series, mean, limits)
-      and is_average(first.refined, series, mean, limits)
-      and every other in series { can_align(first.samples, other, distance, limits, price) }
-  }
-
-  claim if succeeds and result is none { not obstacles.is_empty() }
-  claim every index in obstacles { index < series.size or (old obstacles).has(index) }
+  proved require every guess in retiming.guesses { guess.size == @length }
+  proved require @is_assessed(fallback, distance, mean)
+  claim if succeeds and result is some(first) { @is_answer(first, distance, mean) }
+  claim if succeeds and result is none { not @obstacles.is_empty() }
   claim if fails {
-    fails :cannot_align(index, reason)
-      and index < series.size
-      and reason != :no_pairing
-      and reason != :too_long
+    fails :cannot_align(index, reason) and @could_stop(index, reason)
   }
 
   var assessed = List<Guess<T>>()
   for guess in retiming.guesses {
-    invariant every moved in assessed {
-      moved.samples.size == length and is_average(moved.refined, series, mean, limits)
-    }
+    invariant every moved in assessed { @is_assessed(moved, distance, mean) }
 
-    moved = assess(guess, series, distance, mean, limits, price, edit obstacles) else continue
-    assessed.push(moved)
+    assessed.push(@assess(guess, distance, mean) else continue)
   }
 
   if retiming.is_in_doubt { assessed.sort_by(moved => moved.totals.sum()) }
-  for moved in assessed {
-    return assess(moved.refined, series, distance, mean, limits, price, edit obstacles)
-      else continue
-  }
+  for moved in assessed { return @assess(moved.refined, distance, mean) else continue }
 
-  assess(fallback.refined, series, distance, mean, limits, price, edit obstacles)
-}
-
-// Returns none if a series can only be aligned with this guess at an infinite cost, and adds that
-// series' index to the obstacles. Another guess may still do.
-fn assess<T: Owned + Copy>(
-  samples: [T],
-  series: [List<T>],
-  distance: pure fn(T, T) -> F64,
-  mean: pure fn([T]) -> T,
-  limits: Limits,
-  price: Price,
-  edit obstacles: List<Size>,
-) -> Guess<T>? fails AverageError {
-  proved require not series.is_empty() and 1 <= samples.size < 1 << 31
-  proved require every other in series {
-    other.size < 1 << 31 and can_pair(samples.size, other.size, limits)
-  }
-
-  claim if succeeds and result is some(guess) {
-    identical(guess.samples, samples)
-      and guess.totals.size == series.size
-      and is_average(guess.refined, series, mean, limits)
-      and every other in series { can_align(samples, other, distance, limits, price) }
-  }
-
-  claim if succeeds { obstacles.size == (old obstacles).size + Int(result is none) }
-  claim every index in obstacles { index < series.size or (old obstacles).has(index) }
-  claim if fails {
-    fails :cannot_align(index, reason)
-      and index < series.size
-      and reason != :no_pairing
-      and reason != :too_long
-  }
-
-  var partners = List<List<Span>>(), totals = List<F64>(), cost = 0.0, is_in_step = true
-  for index, other in series {
-    invariant partners.size == index and totals.size == index
-    invariant every done, own in partners {
-      own.size == samples.size and are_partners(own, series[done].size, limits)
-    }
-
-    alignment = align(samples, other, distance, limits, price) catch e {
-      if e != :infinite_total { fail :cannot_align(index, e) }
-      obstacles.push(index)
-      return none
-    }
-
-    cost += alignment.cost
-    totals.push(alignment.total)
-    if alignment.lingering_steps() > 0 { is_in_step = false }
-    partners.push(alignment.partner_spans())
-  }
-
-  refined = List.filled_by(samples.size, at => mean_of_means(at, partners, series, mean))
-  timing = median_timing(partners)
-  Guess {
-    samples,
-    cost,
-    totals,
-    timing,
-    total_shift: total_shift(timing),
-    is_in_step,
-    refined,
-    spreads: spreads(refined, partners, series, distance),
-  }
-}
-
-// For each sample of the first series, the span of the second that it's paired with.
-fn Alignment.partner_spans(self) -> List<Span> {
-  claim result.size == pairing.rows_of(@pairs) and lists(result, @pairs)
-  claim every own in result { own.start < own.end <= pairing.columns_of(@pairs) }
-
-  var partners = List<Span>()
-  for at, pair in @pairs {
-    invariant partners.size == pairing.rows_of(@pairs[..at]) and lists(partners, @pairs[..at])
-    invariant every own in partners { own.start < own.end <= pairing.columns_of(@pairs[..at]) }
-    invariant at == 0 or partners[partners.size - 1].end == @pairs[at - 1].second + 1
-
-    if pair.first < partners.size {
-      partners[pair.first].end = pair.second + 1
-    } else {
-      partners.push(Span { start: pair.second, end: pair.second + 1 })
-    }
-  }
-
-  partners
-}
-
-// Each series gives one value, however many of its samples are paired with this one.
-fn mean_of_means<T: Owned + Copy>(
-  at: Size,
-  partners: [List<Span>],
-  series: [List<T>],
-  mean: pure fn([T]) -> T,
-) -> T {
-  proved require not series.is_empty() and partners.size == series.size
-  proved require every index, own in partners {
-    at < own.size and own[at].start < own[at].end <= series[index].size
-  }
-
-  claim is_mean_of_means(result, at, partners, series, mean)
-
-  mean(List.filled_by(series.size, index => {
-    own = partners[index][at]
-    mean(series[index][own.start..own.end])
-  }))
-}
-
-// For each sample of a refined guess, the sum of its distances from those that went into it.
-fn spreads<T: Owned + Copy>(
-  refined: [T],
-  partners: [List<Span>],
-  series: [List<T>],
-  distance: pure fn(T, T) -> F64,
-) -> List<F64> {
-  proved require partners.size == series.size
-  proved require every index, own in partners {
-    own.size == refined.size and every it in own { it.start < it.end <= series[index].size }
-  }
-
-  claim result.size == refined.size
-
-  var sums = List.filled(refined.size, 0.0)
-  for index, own in partners {
-    for at, sample in refined {
-      for paired in series[index][own[at].start..own[at].end] {
-        sums[at] += distance(sample, paired)
-      }
-    }
-  }
-
-  sums
+  @assess(fallback.refined, distance, mean)
 }
 
 // The claims above are written in terms of these definitions, which are never compiled.

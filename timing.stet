@@ -12,17 +12,14 @@ data Retiming<T: Owned> { guesses: List<List<T>>, is_in_doubt: Bool = false }
 
 // The guesses that a start gives once it's refined and moved to the median timing. There are none
 // if it's known to have that timing already. It was made from the series at index `source`.
-fn retimed_guesses<T: Owned + Copy>(
+fn Averaging.retimed_guesses<T: Owned + Copy>(
+  self,
   start: Guess<T>,
   source: Size,
-  series: [List<T>],
   distance: pure fn(T, T) -> F64,
   mean: pure fn([T]) -> T,
-  limits: Limits,
-  effort: Effort,
-  price: Price,
 ) -> Retiming<T> {
-  proved require source < series.size and 1 <= series[source].size < 1 << 31
+  proved require source < @series.size and 1 <= @series[source].size < 1 << 31
   proved require 1 <= start.samples.size < 1 << 31
   claim every guess in result.guesses { guess.size == start.samples.size }
 
@@ -34,27 +31,27 @@ fn retimed_guesses<T: Owned + Copy>(
   // The limits or the price may keep the start from reaching a moment in another series, though
   // the median timing reaches both. Looking further would take too long beside only a start or two.
   // With no drift at all, every pairing is even, and there's nothing to find.
-  may_bind = (limits != Limits {} or price > 0.0) and limits.max_drift != 0 and start.cost > 0.0
-  if not may_bind or effort.max_starts < 3 { return within_limits }
+  may_bind = (@limits != Limits {} or @price > 0.0) and @limits.max_drift != 0 and start.cost > 0.0
+  if not may_bind or @effort.max_starts < 3 { return within_limits }
 
   // The start may have left out a brief peak of its source, so that's used, unless it's very long.
-  whole = with_length(series[source], min(series[source].size, 2 * duration(start.timing)))
+  whole = with_length(@series[source], min(@series[source].size, 2 * duration(start.timing)))
   var partners = List<List<Span>>()
-  for index, other in series {
+  for index, other in @series {
     invariant partners.size == index
     invariant every done, own in partners {
-      own.size == whole.size and every it in own { it.start < it.end <= series[done].size }
+      own.size == whole.size and every it in own { it.start < it.end <= @series[done].size }
     }
 
     wider = if index == source {
       Limits { max_drift: 0 }
     } else {
-      widened(limits, max(start.samples.size, other.size), whole.size)
+      widened(@limits, max(start.samples.size, other.size), whole.size)
     }
 
     // The start may be twice as far from a moment as the median is, which calls for half the price.
     // That's halved again, since a start with a low peak gains less by reaching another.
-    alignment = align(whole, other, distance, wider, price / 4.0) catch _ {
+    alignment = align(whole, other, distance, wider, @price / 4.0) catch _ {
       // A bad distance beyond the caller's limits is no reason to fail.
       return within_limits
     }
@@ -62,9 +59,9 @@ fn retimed_guesses<T: Owned + Copy>(
     partners.push(alignment.partner_spans())
   }
 
-  refined = List.filled_by(whole.size, at => mean_of_means(at, partners, series, mean))
+  refined = List.filled_by(whole.size, at => mean_of_means(at, partners, @series, mean))
   on_wider_terms = moved_to_timing(refined, median_timing(partners), start.samples.size, mean)
-  wider_spreads = with_length(spreads(refined, partners, series, distance), start.samples.size)
+  wider_spreads = with_length(spreads(refined, partners, @series, distance), start.samples.size)
 
   // The wider pairings may have taken a peak for its neighbor, and then their guess seldom has the
   // lower total. Totals only settle a doubt, since they favor blurring what's out of reach.
