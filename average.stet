@@ -1,5 +1,13 @@
 // Averages several series into a typical one, by DTW barycenter averaging (Petitjean, Ketterlin and
-// Gancarski, 2011).
+// Gancarski, 2011). To *assess* a guess is to align it with every series (guesses.stet). That also
+// *refines* it, by putting the mean of each sample's partners in its place. `average` has five
+// steps:
+// 1. Check the series, and choose the length of the average.
+// 2. Assess some of the series as first guesses, called *starts*, and rank them (starts.stet).
+// 3. Move the best start to the median timing (timing.stet).
+// 4. Refine that once, in the first *round*. If infinite distances rule it out, go back to step 3
+//    with the next start.
+// 5. Refine it in later rounds, for as long as they help.
 
 part of timewarp
 
@@ -83,89 +91,25 @@ pub fn average<T: Owned + Copy>(
     return []
   }
 
-  lengths = List.filled_by(series.size, index => {
-    SampleCount.of(series[index].size) else fail AverageError.cannot_align(index, :too_long)
-  })
-
-  length = typical_length(lengths, limits) else fail :no_common_length
-
-  prove every other in series {
-    other.size < 1 << 31 and can_pair(length, other.size, limits)
-  }
-
-  // If a bad sample got into a guess, the failure would name whichever series it met first.
-  for index, samples in series {
-    if samples.find_where(sample => not (distance(sample, sample) >= 0.0)) is some(at) {
-      fail :bad_sample(index, at)
-    }
-  }
-
+  length = checked_length(series, distance, limits)
   var averaging = Averaging { series, limits, effort, price, length }
-  var untried = List.filled_by(series.size, index => index)
-  untried.sort_by(index => (series[index].size - length).abs())
-
-  // The lowest total that each series has had with a start.
-  var lowest_totals = List.filled(series.size, F64.infinity())
-  var starts = List<(Size, Guess<T>)>()
-  for tried in 0..min(effort.max_starts, series.size) {
-    invariant untried.size == series.size - tried
-      and every index in untried { 0 <= index < series.size }
-    invariant starts.size + averaging.obstacles.size >= tried
-    invariant every (source, start) in starts {
-      source < series.size
-        and start.samples.size == length
-        and is_average(start.refined, series, mean, limits)
-    }
-
-    // If they can't all be tried, the next is the one at the median total. Where most have a peak
-    // that the starts so far lack, it's likely to have it too, and it's seldom an odd series.
-    must_choose = series.size > effort.max_starts and not starts.is_empty()
-    if must_choose { untried.sort_by(index => lowest_totals[index]) }
-    index = untried.remove(if must_choose { untried.size / 2 } else { 0 })
-
-    guess = with_length(series[index], length)
-    start = averaging.assess(guess, distance, mean) else continue
-    for other, edit lowest in lowest_totals { lowest = min(lowest, start.totals[other]) }
-    starts.push((index, start))
-  }
-
-  // The start with the least spread is moved to the median timing. Its cost would be a poor guide,
-  // since a start that lacks a peak pays nothing to reach it. If that's ruled out, the one
-  // that's nearest in timing is taken as it is. If that is too, the next of each is tried.
-  starts.sort_by(((_, start)) => (start.spreads.sum(), start.total_shift))
-  fallbacks = starts.map(((_, start)) => start).sorted_by(start => start.total_shift)
-  for tried, (index, start) in starts {
-    invariant not averaging.obstacles.is_empty() or tried == 0 and not starts.is_empty()
+  starts = averaging.try_starts(distance, mean)
+  for rank, Attempt { start, fallback } in ranked_attempts(starts) {
+    invariant not averaging.obstacles.is_empty() or rank == 0 and not starts.is_empty()
 
     // A moment that's elsewhere in some series, and is worth reaching, makes some start linger. If
     // none does, looking further could only take one peak for another.
-    retiming = if starts.all(((_, it)) => it.is_in_step) {
+    retiming = if starts.all(it => it.guess.is_in_step) {
       Retiming<T> { guesses: [] }
     } else {
-      averaging.retimed_guesses(start, index, distance, mean)
+      averaging.retimed_guesses(start.guess, start.source, distance, mean)
     }
 
-    // The first round is always kept, or the answer could be just one of the series.
-    var best = averaging.first_round(retiming, fallbacks[tried], distance, mean) else continue
-    for _ in 1..effort.max_rounds {
-      next = averaging.assess(best.refined, distance, mean) else break
-      if next.cost >= best.cost { break }
-
-      // Blurring a peak saves the price of reaching it, so the rounds could wear it away.
-      if next.spreads.sum() > best.spreads.sum() { break }
-
-      // A series that the limits keep out of step would pull the timing further with each round.
-      if next.timing_error(distance, mean) > best.timing_error(distance, mean) { break }
-      best = next
-    }
-
-    return best.samples
+    first = averaging.first_round(retiming, fallback.guess, distance, mean) else continue
+    return averaging.later_rounds(first, distance, mean)
   }
 
-  // A guess made from an odd series is ruled out by a good one, so the commonest is named.
-  obstacles = averaging.obstacles
-  commonest = obstacles.max_by(index => obstacles.count(other => other == index))
-  fail :cannot_align(commonest else panic("a guess was ruled out"), :infinite_total)
+  fail :cannot_align(averaging.commonest_obstacle(), :infinite_total)
 }
 
 // The usual mean of some numbers.
@@ -186,6 +130,35 @@ pub fn arithmetic_mean(numbers: [F64]) -> F64 {
 }
 
 type SampleCount = Int where 0 <= it <= limits.max_samples
+
+// Returns the length of the average, or fails if there's something wrong with the series.
+fn checked_length<T: Owned + Copy>(
+  series: [List<T>],
+  distance: pure fn(T, T) -> F64,
+  limits: Limits,
+) -> Length fails AverageError {
+  proved require series.any(samples => not samples.is_empty())
+  claim if succeeds {
+    every other in series {
+      1 <= other.size < 1 << 31 and can_pair(result, other.size, limits)
+    }
+  }
+
+  lengths = List.filled_by(series.size, index => {
+    SampleCount.of(series[index].size) else fail AverageError.cannot_align(index, :too_long)
+  })
+
+  length = typical_length(lengths, limits) else fail :no_common_length
+
+  // If a bad sample got into a guess, the failure would name whichever series it met first.
+  for index, samples in series {
+    if samples.find_where(sample => not (distance(sample, sample) >= 0.0)) is some(at) {
+      fail :bad_sample(index, at)
+    }
+  }
+
+  length
+}
 
 // The length nearest the median that can be paired with all of these.
 fn typical_length(lengths: [SampleCount], limits: Limits) -> Length? {
@@ -216,15 +189,8 @@ fn typical_length(lengths: [SampleCount], limits: Limits) -> Length? {
   if low <= high { median.clamp(low, high) } else { none }
 }
 
-// Stretches or shrinks a series evenly, by repeating or leaving out samples.
-fn with_length<T: Owned + Copy>(samples: [T], length: Length) -> List<T> {
-  require 1 <= samples.size <= limits.max_samples
-
-  List.filled_by(length, at => samples[at * samples.size / length])
-}
-
 // Refines the likeliest of the guesses that isn't ruled out, or else the fallback. Returns none if
-// that's ruled out too.
+// that's ruled out too. This round is always kept, or the answer could be just one of the series.
 fn Averaging.first_round<T: Owned + Copy>(
   edit self,
   retiming: Retiming<T>,
@@ -251,6 +217,51 @@ fn Averaging.first_round<T: Owned + Copy>(
   for moved in assessed { return @assess(moved.refined, distance, mean) else continue }
 
   @assess(fallback.refined, distance, mean)
+}
+
+// Refines a guess until a round doesn't help or the effort is spent, and returns its samples.
+fn Averaging.later_rounds<T: Owned + Copy>(
+  edit self,
+  take first: Guess<T>,
+  distance: pure fn(T, T) -> F64,
+  mean: pure fn([T]) -> T,
+) -> List<T> fails AverageError {
+  proved require @is_answer(first, distance, mean)
+  claim if succeeds {
+    is_average(result, @series, mean, @limits)
+      and every other in @series { can_align(result, other, distance, @limits, @price) }
+  }
+
+  claim if fails {
+    fails :cannot_align(index, reason) and @could_stop(index, reason)
+  }
+
+  var best = first
+  for _ in 1..@effort.max_rounds {
+    invariant @is_answer(best, distance, mean)
+
+    next = @assess(best.refined, distance, mean) else break
+    if next.cost >= best.cost { break }
+
+    // Blurring a peak saves the price of reaching it, so the rounds could wear it away.
+    if next.spreads.sum() > best.spreads.sum() { break }
+
+    // A series that the limits keep out of step would pull the timing further with each round.
+    if next.timing_error(distance, mean) > best.timing_error(distance, mean) { break }
+    best = next
+  }
+
+  best.samples
+}
+
+// The index of the series that ruled out the most guesses. A guess that's made from an odd series
+// is ruled out by a good one, so any other could be the wrong one to name.
+fn Averaging.commonest_obstacle(self) -> Size {
+  proved require not @obstacles.is_empty()
+  claim result < @series.size
+
+  @obstacles.max_by(index => @obstacles.count(other => other == index))
+    else panic("a guess was ruled out")
 }
 
 // The claims above are written in terms of these definitions, which are never compiled.

@@ -3,7 +3,7 @@
 
 pub module
 
-part markers, stretches, pace, gaps, price, average, guesses, timing
+part markers, stretches, pace, gaps, price, average, starts, timing, guesses
 part proofs/stretches, proofs/pace, proofs/gaps, proofs/price, proofs/average
 
 import ./limits { Grid, Length }

@@ -15,6 +15,15 @@ spec fn Averaging.is_assessed<T: Owned + Copy>(
     and every other in @series { can_align(guess.samples, other, distance, @limits, @price) }
 }
 
+spec fn Averaging.is_start<T: Owned + Copy>(
+  self,
+  start: Start<T>,
+  distance: pure fn(T, T) -> F64,
+  mean: pure fn([T]) -> T,
+) -> Bool {
+  start.source < @series.size and @is_assessed(start.guess, distance, mean)
+}
+
 // The guess is an average itself too, so its samples may be returned.
 spec fn Averaging.is_answer<T: Owned + Copy>(
   self,
