@@ -97,15 +97,8 @@ pub fn average<T: Owned + Copy>(
   for rank, Attempt { start, fallback } in ranked_attempts(starts) {
     invariant not averaging.obstacles.is_empty() or rank == 0 and not starts.is_empty()
 
-    // A moment that's elsewhere in some series, and is worth reaching, makes some start linger. If
-    // none does, looking further could only take one peak for another.
-    retiming = if starts.all(it => it.guess.is_in_step) {
-      Retiming<T> { guesses: [] }
-    } else {
-      averaging.retimed_guesses(start.guess, start.source, distance, mean)
-    }
-
-    first = averaging.first_round(retiming, fallback.guess, distance, mean) else continue
+    guesses = averaging.guesses_at_median_timing(start, starts, distance, mean)
+    first = averaging.first_round(guesses, fallback.guess, distance, mean) else continue
     return averaging.later_rounds(first, distance, mean)
   }
 
@@ -189,16 +182,16 @@ fn typical_length(lengths: [SampleCount], limits: Limits) -> Length? {
   if low <= high { median.clamp(low, high) } else { none }
 }
 
-// Refines the likeliest of the guesses that isn't ruled out, or else the fallback. Returns none if
-// that's ruled out too. This round is always kept, or the answer could be just one of the series.
+// Refines the guesses in turn, and then the fallback, and returns the first result that isn't ruled
+// out. This round is always kept, or the answer could be just one of the series.
 fn Averaging.first_round<T: Owned + Copy>(
   edit self,
-  retiming: Retiming<T>,
+  guesses: [Guess<T>],
   fallback: Guess<T>,
   distance: pure fn(T, T) -> F64,
   mean: pure fn([T]) -> T,
 ) -> Guess<T>? fails AverageError {
-  proved require every guess in retiming.guesses { guess.size == @length }
+  proved require every guess in guesses { @is_assessed(guess, distance, mean) }
   proved require @is_assessed(fallback, distance, mean)
   claim if succeeds and result is some(first) { @is_answer(first, distance, mean) }
   claim if succeeds and result is none { not @obstacles.is_empty() }
@@ -206,15 +199,7 @@ fn Averaging.first_round<T: Owned + Copy>(
     fails :cannot_align(index, reason) and @could_stop(index, reason)
   }
 
-  var assessed = List<Guess<T>>()
-  for guess in retiming.guesses {
-    invariant every moved in assessed { @is_assessed(moved, distance, mean) }
-
-    assessed.push(@assess(guess, distance, mean) else continue)
-  }
-
-  if retiming.is_in_doubt { assessed.sort_by(moved => moved.totals.sum()) }
-  for moved in assessed { return @assess(moved.refined, distance, mean) else continue }
+  for guess in guesses { return @assess(guess.refined, distance, mean) else continue }
 
   @assess(fallback.refined, distance, mean)
 }

@@ -66,17 +66,75 @@ fn Averaging.assess<T: Owned + Copy>(
     fails :cannot_align(index, reason) and @could_stop(index, reason)
   }
 
+  @assess_on_terms(
+    samples,
+    _ => @limits,
+    @price,
+    distance,
+    mean,
+  ) catch :cannot_align(index, :infinite_total) {
+    @obstacles.push(index)
+    return none
+  }
+}
+
+// Assesses the guesses in order, and leaves out those that are ruled out.
+fn Averaging.assess_each<T: Owned + Copy>(
+  edit self,
+  guesses: [List<T>],
+  distance: pure fn(T, T) -> F64,
+  mean: pure fn([T]) -> T,
+) -> List<Guess<T>> fails AverageError {
+  proved require every samples in guesses { samples.size == @length }
+  claim if succeeds {
+    every guess in result { @is_assessed(guess, distance, mean) }
+  }
+
+  claim if fails {
+    fails :cannot_align(index, reason) and @could_stop(index, reason)
+  }
+
+  var assessed = List<Guess<T>>()
+  for samples in guesses {
+    invariant every guess in assessed { @is_assessed(guess, distance, mean) }
+
+    assessed.push(@assess(samples, distance, mean) else continue)
+  }
+
+  assessed
+}
+
+// Aligns a guess with each series at this price, and within the limits for that series' index. It
+// fails at the first that it can't be aligned with.
+fn Averaging.assess_on_terms<T: Owned + Copy>(
+  self,
+  samples: [T],
+  limits_for: pure fn(Size) -> Limits,
+  price: Price,
+  distance: pure fn(T, T) -> F64,
+  mean: pure fn([T]) -> T,
+) -> Guess<T> fails AverageError {
+  proved require 1 <= samples.size < 1 << 31
+
+  spec is_callers = samples.size == @length
+    and price == @price
+    and every index in 0..@series.size { limits_for(index) == @limits }
+
+  claim if succeeds { identical(result.samples, samples) }
+  claim if succeeds and is_callers { @is_assessed(result, distance, mean) }
+  claim if fails and is_callers {
+    fails :cannot_align(index, reason) and @could_stop(index, reason)
+  }
+
   var partners = List<List<Span>>(), totals = List<F64>(), cost = 0.0, is_in_step = true
   for index, other in @series {
     invariant partners.size == index and totals.size == index
     invariant every done, own in partners {
-      own.size == samples.size and are_partners(own, @series[done].size, @limits)
+      own.size == samples.size and are_partners(own, @series[done].size, limits_for(done))
     }
 
-    alignment = align(samples, other, distance, @limits, @price) catch e {
-      if e != :infinite_total { fail :cannot_align(index, e) }
-      @obstacles.push(index)
-      return none
+    alignment = align(samples, other, distance, limits_for(index), price) catch e {
+      fail :cannot_align(index, e)
     }
 
     cost += alignment.cost

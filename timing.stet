@@ -1,4 +1,8 @@
 // Moves a guess at the average to the median timing of the series.
+//
+// A start finds that timing from its own alignments, which are on the caller's *terms*: their
+// limits and their price. Those may keep it from reaching a moment in another series, though the
+// median timing reaches both. So the search may *look further*, by aligning again on wider terms.
 
 part of timewarp
 
@@ -6,71 +10,108 @@ part of timewarp
 // end. A timing is a slot for each sample.
 data Slot { start: SampleCount, end: Length }
 
-// Guesses at the median timing. The likeliest is first, unless that's in doubt, and then it's the
-// one whose alignments have the lowest total.
-data Retiming<T: Owned> { guesses: List<List<T>>, is_in_doubt: Bool = false }
-
-// The guesses that a start gives once it's refined and moved to the median timing. There are none
-// if it's known to have that timing already. It was made from the series at index `source`.
-fn Averaging.retimed_guesses<T: Owned + Copy>(
-  self,
-  start: Guess<T>,
-  source: Size,
+// Refines a start, moves it to the median timing, and returns the guesses from that which aren't
+// ruled out, with the likeliest first. Looking further makes two guesses. Otherwise there's one, or
+// none if the start has that timing already.
+fn Averaging.guesses_at_median_timing<T: Owned + Copy>(
+  edit self,
+  start: Start<T>,
+  all_starts: [Start<T>],
   distance: pure fn(T, T) -> F64,
   mean: pure fn([T]) -> T,
-) -> Retiming<T> {
-  proved require source < @series.size and 1 <= @series[source].size < 1 << 31
-  proved require 1 <= start.samples.size < 1 << 31
-  claim every guess in result.guesses { guess.size == start.samples.size }
-
-  on_callers_terms = moved_to_timing(start.refined, start.timing, start.samples.size, mean)
-  within_limits = Retiming<T> {
-    guesses: if start.total_shift > 0 { [on_callers_terms] } else { [] },
+) -> List<Guess<T>> fails AverageError {
+  proved require @is_start(start, distance, mean)
+  claim if succeeds {
+    every guess in result { @is_assessed(guess, distance, mean) }
   }
 
-  // The limits or the price may keep the start from reaching a moment in another series, though
-  // the median timing reaches both. Looking further would take too long beside only a start or two.
-  // With no drift at all, every pairing is even, and there's nothing to find.
-  may_bind = (@limits != Limits {} or @price > 0.0) and @limits.max_drift != 0 and start.cost > 0.0
-  if not may_bind or @effort.max_starts < 3 { return within_limits }
-
-  // The start may have left out a brief peak of its source, so that's used, unless it's very long.
-  whole = with_length(@series[source], min(@series[source].size, 2 * duration(start.timing)))
-  var partners = List<List<Span>>()
-  for index, other in @series {
-    invariant partners.size == index
-    invariant every done, own in partners {
-      own.size == whole.size and every it in own { it.start < it.end <= @series[done].size }
-    }
-
-    wider = if index == source {
-      Limits { max_drift: 0 }
-    } else {
-      widened(@limits, max(start.samples.size, other.size), whole.size)
-    }
-
-    // The start may be twice as far from a moment as the median is, which calls for half the price.
-    // That's halved again, since a start with a low peak gains less by reaching another.
-    alignment = align(whole, other, distance, wider, @price / 4.0) catch _ {
-      // A bad distance beyond the caller's limits is no reason to fail.
-      return within_limits
-    }
-
-    partners.push(alignment.partner_spans())
+  claim if fails {
+    fails :cannot_align(index, reason) and @could_stop(index, reason)
   }
 
-  refined = List.filled_by(whole.size, at => mean_of_means(at, partners, @series, mean))
-  on_wider_terms = moved_to_timing(refined, median_timing(partners), start.samples.size, mean)
-  wider_spreads = with_length(spreads(refined, partners, @series, distance), start.samples.size)
+  wider = @look_further(start, all_starts, distance, mean) else {
+    if start.guess.total_shift == 0 { return [] }
+    return @assess_each([start.guess.refined_at_median_timing(@length, mean)], distance, mean)
+  }
+
+  on_callers_terms = start.guess.refined_at_median_timing(@length, mean)
+  on_wider_terms = wider.refined_at_median_timing(@length, mean)
+  if only_gains(start.guess.spreads, with_length(wider.spreads, @length)) {
+    return @assess_each([on_wider_terms, on_callers_terms], distance, mean)
+  }
 
   // The wider pairings may have taken a peak for its neighbor, and then their guess seldom has the
   // lower total. Totals only settle a doubt, since they favor blurring what's out of reach.
-  if only_gains(start.spreads, wider_spreads) {
-    Retiming { guesses: [on_wider_terms, on_callers_terms] }
-  } else {
-    Retiming { guesses: [on_callers_terms, on_wider_terms], is_in_doubt: true }
+  var guesses = @assess_each([on_callers_terms, on_wider_terms], distance, mean)
+  guesses.sort_by(guess => guess.totals.sum())
+  guesses
+}
+
+// Assesses a start's source on wider terms. Returns none if that's not worth doing, or fails.
+fn Averaging.look_further<T: Owned + Copy>(
+  self,
+  start: Start<T>,
+  all_starts: [Start<T>],
+  distance: pure fn(T, T) -> F64,
+  mean: pure fn([T]) -> T,
+) -> Guess<T>? {
+  proved require start.source < @series.size and start.guess.samples.size == @length
+  claim if result is some(wider) { 1 <= wider.samples.size < 1 << 31 }
+
+  if not @should_look_further(start, all_starts) { return none }
+
+  // The start may have left out a brief peak of its source, so that's used, unless it's very long.
+  source = @series[start.source]
+  whole = with_length(source, min(source.size, 2 * duration(start.guess.timing)))
+
+  // The start may be twice as far from a moment as the median is, which calls for half the price.
+  // That's halved again, since a start with a low peak gains less by reaching another.
+  price = @price / 4.0
+  @assess_on_terms(
+    whole,
+    index => @wider_limits(index, start.source, whole.size),
+    price,
+    distance,
+    mean,
+  ) catch _ {
+    // A bad distance beyond the caller's limits is no reason to fail.
+    return none
   }
 }
+
+fn Averaging.should_look_further(self, start: Start<T>, all_starts: [Start<T>]) -> Bool {
+  // It would take too long beside only a start or two.
+  if @effort.max_starts < 3 { return false }
+
+  // With no limits and no price, or at no cost, nothing held the start back.
+  if @limits == Limits {} and @price == 0.0 or start.guess.cost == 0.0 { return false }
+
+  // With no drift at all, every pairing is even, and there's nothing to find.
+  if @limits.max_drift == 0 { return false }
+
+  // A moment that's elsewhere in some series, and is worth reaching, makes some start linger. If
+  // none does, looking further could only take one peak for another.
+  not all_starts.all(it => it.guess.is_in_step)
+}
+
+// The limits for aligning a source, at this length, with the series at an index. They leave room to
+// pair two series that are each within the caller's limits of a third, with a sample more for
+// rounding. Drift is counted in samples of the longer series, so it grows if that does.
+fn Averaging.wider_limits(self, index: Size, source: Size, length: Size) -> Limits {
+  proved require index < @series.size
+
+  if index == source { return Limits { max_drift: 0 } }
+  drift = @limits.max_drift else return Limits {}
+  longer = max(@length, @series[index].size)
+  wider = (2 * drift + 1).mul_div(max(longer, length), longer, :ceiling) else return Limits {}
+  Limits { max_drift: Size.of(wider) }
+}
+
+// The most that wider pairings may lose, as a share of their largest gain, and still be trusted.
+// It's not 0, since noise always loses a little. It's small, since trusting wrongly can move a
+// peak, and a needless doubt only leaves the choice to the totals. The figure itself comes from
+// trials on drawn peaks like those in tests/average/peaks.tests, and not from theory.
+const negligible_loss = 0.02
 
 // Whether the wider pairings lose next to nothing, beside their largest gain. Pairing a moment with
 // its own lowers the spread there, and only noise raises it elsewhere. Pairing a peak with a
@@ -85,15 +126,18 @@ fn only_gains(spreads: [F64], wider_spreads: [F64]) -> Bool {
     loss = max(loss, wider_spreads[at] - spread)
   }
 
-  loss <= 0.02 * gain
+  loss <= negligible_loss * gain
 }
 
-// Limits that leave room to pair two series that are each within these of a third, with a sample
-// more for rounding. Drift is counted in samples of the longer series, so it grows if that does.
-fn widened(limits: Limits, longer: Positive, new_length: Size) -> Limits {
-  drift = limits.max_drift else return Limits {}
-  wider = (2 * drift + 1).mul_div(max(longer, new_length), longer, :ceiling) else return Limits {}
-  Limits { max_drift: Size.of(wider) }
+fn Guess.refined_at_median_timing<T: Owned + Copy>(
+  self,
+  length: Length,
+  mean: pure fn([T]) -> T,
+) -> List<T> {
+  proved require not @samples.is_empty()
+  claim result.size == length
+
+  moved_to_timing(@refined, @timing, length, mean)
 }
 
 // How far a guess is from what it would be at the median timing. It's measured by the distance, so
