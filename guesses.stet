@@ -163,6 +163,7 @@ fn Alignment.partner_spans(self) -> List<Span> {
   claim every own in result { own.start < own.end <= pairing.columns_of(@pairs) }
 
   var partners = List<Span>()
+  if @pairs.last() is some(last) { partners.reserve(last.first + 1) }
   for at, pair in @pairs {
     invariant partners.size == pairing.rows_of(@pairs[..at]) and lists(partners, @pairs[..at])
     invariant every own in partners { own.start < own.end <= pairing.columns_of(@pairs[..at]) }

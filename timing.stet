@@ -178,27 +178,24 @@ fn median_timing(partners: [List<Span>]) -> List<Slot> {
 
   claim result.size == partners[0].size
 
-  var starts: List<SampleCount> = List.filled(partners.size, 0)
-  var ends: List<Length> = List.filled(partners.size, 1)
-  var timing = List<Slot>()
-  for at in 0..partners[0].size {
+  var starts: List<Size> = List.filled(partners.size, 0), ends = copy starts
+  List.filled_by(partners[0].size, at => {
     for index, own in partners {
       starts[index] = own[at].start
       ends[index] = own[at].end
     }
 
-    timing.push(Slot { start: median(edit starts), end: median(edit ends) })
-  }
-
-  timing
+    Slot { start: median(edit starts), end: median(edit ends) }
+  })
 }
 
-// Sorts the values, and returns the middle one, or the lower of the middle two.
-fn median<N: Ordered + Plain>(edit values: [N]) -> N {
-  proved require not values.is_empty()
+// Sorts the positions, and returns the middle one, or the earlier of the middle two.
+fn median(edit positions: [Size]) -> Size {
+  proved require not positions.is_empty()
+  claim (old positions).has(result)
 
-  values.sort()
-  values[(values.size - 1) / 2]
+  positions.sort()
+  positions[(positions.size - 1) / 2]
 }
 
 // The length of a series that has this timing, which is the median length.
