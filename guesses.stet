@@ -68,7 +68,7 @@ fn Averaging.assess<T: Owned + Copy>(
 
   @assess_on_terms(
     samples,
-    _ => @limits,
+    (_, _) => @limits,
     @price,
     distance,
     mean,
@@ -104,25 +104,34 @@ fn Averaging.assess_each<T: Owned + Copy>(
   assessed
 }
 
-// Aligns a guess with each series at this price, and within the limits for that series' index. It
-// fails at the first that it can't be aligned with.
+// Aligns a guess with each series at this price, and within the limits for that series' index and
+// length. It fails at the first that it can't be aligned with.
 fn Averaging.assess_on_terms<T: Owned + Copy>(
   self,
   samples: [T],
-  limits_for: pure fn(Size) -> Limits,
+  limits_for: pure fn(Size, Size) -> Limits,
   price: Price,
   distance: pure fn(T, T) -> F64,
   mean: pure fn([T]) -> T,
 ) -> Guess<T> fails AverageError {
   proved require 1 <= samples.size < 1 << 31
 
-  spec is_callers = samples.size == @length
-    and price == @price
-    and every index in 0..@series.size { limits_for(index) == @limits }
+  spec has_callers_limits = every index, other in @series {
+    limits_for(index, other.size) == @limits
+  }
 
-  claim if succeeds { identical(result.samples, samples) }
-  claim if succeeds and is_callers { @is_assessed(result, distance, mean) }
-  claim if fails and is_callers {
+  claim if succeeds {
+    identical(result.samples, samples) and result.totals.size == @series.size
+  }
+
+  claim if succeeds and has_callers_limits { is_average(result.refined, @series, mean, @limits) }
+  claim if succeeds {
+    every index, other in @series {
+      can_align(samples, other, distance, limits_for(index, other.size), price)
+    }
+  }
+
+  claim if fails and has_callers_limits and samples.size == @length {
     fails :cannot_align(index, reason) and @could_stop(index, reason)
   }
 
@@ -130,10 +139,11 @@ fn Averaging.assess_on_terms<T: Owned + Copy>(
   for index, other in @series {
     invariant partners.size == index and totals.size == index
     invariant every done, own in partners {
-      own.size == samples.size and are_partners(own, @series[done].size, limits_for(done))
+      own.size == samples.size
+        and are_partners(own, @series[done].size, limits_for(done, @series[done].size))
     }
 
-    alignment = align(samples, other, distance, limits_for(index), price) catch e {
+    alignment = align(samples, other, distance, limits_for(index, other.size), price) catch e {
       fail :cannot_align(index, e)
     }
 

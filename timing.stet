@@ -69,7 +69,11 @@ fn Averaging.look_further<T: Owned + Copy>(
   price = @price / 4.0
   @assess_on_terms(
     whole,
-    index => @wider_limits(index, start.source, whole.size),
+    (index, length) => if index == start.source {
+      Limits { max_drift: 0 }
+    } else {
+      widened(@limits, max(@length, length), whole.size)
+    },
     price,
     distance,
     mean,
@@ -94,16 +98,11 @@ fn Averaging.should_look_further(self, start: Start<T>, all_starts: [Start<T>]) 
   not all_starts.all(it => it.guess.is_in_step)
 }
 
-// The limits for aligning a source, at this length, with the series at an index. They leave room to
-// pair two series that are each within the caller's limits of a third, with a sample more for
-// rounding. Drift is counted in samples of the longer series, so it grows if that does.
-fn Averaging.wider_limits(self, index: Size, source: Size, length: Size) -> Limits {
-  proved require index < @series.size
-
-  if index == source { return Limits { max_drift: 0 } }
-  drift = @limits.max_drift else return Limits {}
-  longer = max(@length, @series[index].size)
-  wider = (2 * drift + 1).mul_div(max(longer, length), longer, :ceiling) else return Limits {}
+// Limits that leave room to pair two series that are each within these of a third, with a sample
+// more for rounding. Drift is counted in samples of the longer series, so it grows if that does.
+fn widened(limits: Limits, longer: Positive, new_length: Size) -> Limits {
+  drift = limits.max_drift else return Limits {}
+  wider = (2 * drift + 1).mul_div(max(longer, new_length), longer, :ceiling) else return Limits {}
   Limits { max_drift: Size.of(wider) }
 }
 
