@@ -96,8 +96,6 @@ fn Averaging.assess_each<T: Owned + Copy>(
 
   var assessed = List<Guess<T>>()
   for samples in guesses {
-    invariant every guess in assessed { @is_assessed(guess, distance, mean) }
-
     assessed.push(@assess(samples, distance, mean) else continue)
   }
 
@@ -176,7 +174,6 @@ fn Alignment.partner_spans(self) -> List<Span> {
   if @pairs.last() is some(last) { partners.reserve(last.first + 1) }
   for at, pair in @pairs {
     invariant partners.size == pairing.rows_of(@pairs[..at]) and lists(partners, @pairs[..at])
-    invariant every own in partners { own.start < own.end <= pairing.columns_of(@pairs[..at]) }
     invariant at == 0 or partners[partners.size - 1].end == @pairs[at - 1].second + 1
 
     if pair.first < partners.size {

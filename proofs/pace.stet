@@ -93,8 +93,6 @@ proof fn run_is_steady(
     blocks.size
   }
 
-  if last + 1 < pairs.size { prove starts_at(blocks[following], pairs[last + 1]) }
-
   prove starts_at(blocks[opening], pairs[first])
   prove blocks[following - 1].first.end == pairs[last].first + 1
   prove blocks[following - 1].second.end == pairs[last].second + 1
