@@ -5,8 +5,8 @@
 // 1. Check the series, and choose the length of the average.
 // 2. Assess some of the series as first guesses, called *starts*, and rank them (starts.stet).
 // 3. Move the best start to the median timing (timing.stet).
-// 4. Refine that once, in the first *round*. If infinite distances rule it out, go back to step 3
-//    with the next start.
+// 4. Refine that once, in the first *round*. If an infinite cost rules it out, refine a fallback
+//    start as it is. If that's ruled out too, go back to step 3 with the next start.
 // 5. Refine it in later rounds, for as long as they help.
 
 part of timewarp
